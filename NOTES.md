@@ -1,0 +1,19 @@
+# Notes
+
+## Open questions
+- **Must a wheel have more teeth than its pinion?** SPEC.md calls wheels large and pinions small,
+  but gives only two reasons to reject a pair, and says that no valid combination is missed. So a
+  wheel that is no larger than its pinion is listed if the given limits allow it.
+- **Does each pair have its own pinion counts?** A shop's cutters depend on the module, so each
+  pair may be given its own. One list can also serve them all.
+
+## Rules that must always hold
+1. Every train that's listed beats at exactly the rate that I asked for.
+2. Every train that's listed can be made: it has my number of pairs, each wheel is in its range,
+   each pinion is one that I can cut, and each center distance is in its range.
+3. No train that works is left out.
+4. No train is listed twice.
+5. My numbers are taken exactly as I wrote them. Nothing is rounded, however large or fine it is.
+6. A mistake in my command is refused, and is never passed off as "no train works".
+
+## Other rules
