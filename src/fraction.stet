@@ -1,0 +1,74 @@
+// Exact numbers, for beat rates, modules and distances.
+import big { Integer }
+import system
+
+// A number that's 0 or more. It needn't be in lowest terms, so compare two by `is_at_most`.
+pub type Fraction { pub readonly numerator: Integer, pub readonly denominator: Integer }
+  claim @numerator.value() >= 0 and @denominator.value() > 0
+
+pub fn Fraction.new(take numerator: Integer, take denominator: Integer) -> Fraction {
+  proved require numerator.value() >= 0 and denominator.value() > 0
+  claim result.numerator == old numerator and result.denominator == old denominator
+
+  Fraction { numerator, denominator }
+}
+
+pub fn Fraction.is_zero(self) -> Bool {
+  claim result == (@numerator.value() == 0)
+
+  @numerator.is_zero()
+}
+
+pub fn Fraction.is_at_most(self, other: Fraction) -> Bool {
+  claim result
+    == (@numerator.value() * other.denominator.value()
+      <= other.numerator.value() * @denominator.value())
+
+  @numerator.mul(other.denominator).compare(other.numerator.mul(@denominator)) <= 0
+}
+
+pub Fraction is Shown, FromText {
+  misfit = "must be a number such as 18000, 0.15 or 25.4/120"
+
+  // Returns the shortest decimal that's exact, or else a fraction in lowest terms.
+  fn text(self) -> Text { @decimal_text() else @ratio_text() }
+
+  // Reads a decimal, or one decimal over another.
+  fn read(text: Str) -> Fraction? {
+    (above, below) = text.cut('/')
+    top = try read_decimal(above)
+    bottom = try read_decimal(below else "1")
+    if bottom.is_zero() { return none }
+    Fraction(top.numerator.mul(bottom.denominator), top.denominator.mul(bottom.numerator))
+  }
+}
+
+// Reads digits with at most one point among them.
+fn read_decimal(text: Str) -> Fraction? {
+  (whole, after_point) = text.cut('.')
+  decimals = after_point else ""
+  digits = try big.Nat.parse_decimal("{whole}{decimals}", system.no_limit)
+  Fraction(digits.to_integer(), Integer.from_int(10).pow(decimals.size))
+}
+
+// Returns none if the decimal would go on forever.
+fn Fraction.decimal_text(self) -> Text? {
+  // The denominator has fewer factors of 2, or of 5, than it has bits.
+  places = @denominator.magnitude.bit_length()
+  scaled = @numerator.mul(Integer.from_int(10).pow(places))
+  division = scaled.div_rem_floor(@denominator) else panic("a denominator is never 0")
+  if not division.remainder.is_zero() { return none }
+
+  digits = division.quotient.decimal().pad_start(places + 1, '0')
+  point = digits.size - places
+  var end = digits.size
+  while end > point and digits[end - 1] == '0' { end -= 1 }
+  if end == point { "{digits[..point]}" } else { "{digits[..point]}.{digits[point..end]}" }
+}
+
+fn Fraction.ratio_text(self) -> Text {
+  common = @numerator.magnitude.gcd(@denominator.magnitude)
+  top = @numerator.magnitude.div_rem(common) else panic("a denominator is never 0")
+  bottom = @denominator.magnitude.div_rem(common) else panic("a denominator is never 0")
+  "{top.quotient}/{bottom.quotient}"
+}
