@@ -1,0 +1,13 @@
+// Short ways for tests to write their inputs.
+import ./fraction { Fraction }
+import ./pair { Distances, Limits }
+import ./teeth { Span, Teeth }
+
+pub fn number(text: Str) -> Fraction { Fraction.read(text) else panic("not a number: {text}") }
+
+pub fn span(low: Teeth, high: Teeth) -> Span { Span { low, high } }
+
+pub fn limits(wheels: Span, pinions: [Teeth], module: Str, low: Str, high: Str) -> Limits {
+  distances = Distances { low: number(low), high: number(high) }
+  Limits { wheels, pinions: copy pinions, module: number(module), distances }
+}

@@ -1,0 +1,85 @@
+// One wheel and the pinion that it drives: which tooth counts fit, and can be cut.
+import big { Integer }
+import ./fraction { Fraction }
+import ./teeth { Span, Teeth }
+
+// The allowed distances between centers, with both ends.
+pub data Distances { low: Fraction, high: Fraction }
+
+pub data Limits {
+  wheels: Span,
+  pinions: List<Teeth>,  // in any order, and perhaps with repeats
+  module: Fraction,
+  distances: Distances,
+} where not module.is_zero()
+
+// The rule for a pair, as SPEC.md gives it.
+pub spec fn Limits.allows(self, wheel: Teeth, pinion: Teeth) -> Bool {
+  @wheels.has(wheel) and @pinions.has(pinion) and @is_in_reach(wheel + pinion)
+}
+
+// Whether low <= module * combined_teeth / 2 <= high, with the denominators multiplied out.
+pub spec fn Limits.is_in_reach(self, combined_teeth: Int) -> Bool {
+  above = @module.numerator.value() * combined_teeth
+  below = @module.denominator.value() * 2
+  low = @distances.low
+  high = @distances.high
+  low.numerator.value() * below <= above * low.denominator.value()
+    and above * high.denominator.value() <= high.numerator.value() * below
+}
+
+// A pinion that can be cut, and all the wheels that fit it.
+pub data Choice { pinion: Teeth, wheels: Span }
+
+pub spec fn Choice.offers(self, wheel: Teeth, pinion: Teeth) -> Bool {
+  @pinion == pinion and @wheels.has(wheel)
+}
+
+// Returns a choice for each pinion that some wheel fits, the smallest pinion first.
+pub fn Limits.choices(self) -> List<Choice> {
+  // Each pair that's allowed is offered once, and no other is offered.
+  claim every wheel: Teeth, pinion: Teeth {
+    result.count(choice => choice.offers(wheel, pinion)) == Int(@allows(wheel, pinion))
+  }
+
+  var pinions = @pinions.sorted(), choices = List<Choice>()
+  pinions.dedup()
+  for at, pinion in pinions {
+    invariant every w: Teeth, p: Teeth {
+      choices.count(choice => choice.offers(w, p)) == Int(pinions[..at].has(p) and @allows(w, p))
+    }
+
+    if @wheels_for(pinion) is some(wheels) { choices.push(Choice { pinion, wheels }) }
+  }
+
+  choices
+}
+
+// The distance grows with the wheel, so the wheels that fit a pinion have no gap among them.
+fn Limits.wheels_for(self, pinion: Teeth) -> Span? {
+  claim every wheel: Int {
+    (result is some(span) and span.has(wheel))
+      == (@wheels.has(wheel) and @is_in_reach(wheel + pinion))
+  }
+
+  (least, low_step) = @wheel_bound(@distances.low, pinion)
+  (most, high_step) = @wheel_bound(@distances.high, pinion)
+  far_enough = try @wheels.reaching(least, low_step)
+  far_enough.not_passing(most, high_step)
+}
+
+// Solves module * (wheel + pinion) / 2 == distance for the wheel, as a numerator and a denominator.
+fn Limits.wheel_bound(self, distance: Fraction, pinion: Teeth) -> (Integer, Integer) {
+  denominator = @module.numerator.mul(distance.denominator)
+  combined = distance.numerator.mul(@module.denominator).mul_int(2)
+  (combined.sub(denominator.mul_int(pinion)), denominator)
+}
+
+// Returns the module times half the combined teeth.
+pub fn Limits.center_distance(self, wheel: Teeth, pinion: Teeth) -> Fraction {
+  claim result.numerator.value() * 2 * @module.denominator.value()
+    == @module.numerator.value() * (wheel + pinion) * result.denominator.value()
+
+  combined = Integer.from_int(wheel).add_int(pinion)
+  Fraction(@module.numerator.mul(combined), @module.denominator.mul_int(2))
+}

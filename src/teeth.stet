@@ -1,0 +1,37 @@
+// Tooth counts, and ranges of them.
+import big { Integer }
+
+pub type Teeth = Int where it >= 1
+
+// The counts from `low` to `high`, with both ends.
+pub data Span { low: Teeth, high: Teeth } where low <= high
+
+pub spec fn Span.has(self, count: Int) -> Bool { @low <= count <= @high }
+
+// Returns the counts n for which n * step is at least `least`, or none if there are none.
+pub fn Span.reaching(self, least: Integer, step: Integer) -> Span? {
+  proved require step.value() > 0
+  claim every n: Int {
+    (result is some(span) and span.has(n)) == (@has(n) and n * step.value() >= least.value())
+  }
+
+  low = least.div_rounded(step, :ceiling) else panic("the step is never 0")
+  match low.to_int() {
+    some(n) => if n <= @high { Span { low: max(@low, n), high: @high } } else { none }
+    none => if low.negative { self } else { none }
+  }
+}
+
+// Returns the counts n for which n * step is at most `most`, or none if there are none.
+pub fn Span.not_passing(self, most: Integer, step: Integer) -> Span? {
+  proved require step.value() > 0
+  claim every n: Int {
+    (result is some(span) and span.has(n)) == (@has(n) and n * step.value() <= most.value())
+  }
+
+  high = most.div_rounded(step, :floor) else panic("the step is never 0")
+  match high.to_int() {
+    some(n) => if n >= @low { Span { low: @low, high: min(@high, n) } } else { none }
+    none => if high.negative { none } else { self }
+  }
+}
