@@ -35,3 +35,11 @@ pub fn Span.not_passing(self, most: Integer, step: Integer) -> Span? {
     none => if high.negative { none } else { self }
   }
 }
+
+// The product of the counts from position `start` on.
+pub spec fn product_from(counts: [Teeth], start: Int) -> Int {
+  decreases counts.size - start
+  claim result >= 1
+
+  if 0 <= start < counts.size { counts[start] * product_from(counts, start + 1) } else { 1 }
+}

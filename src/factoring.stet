@@ -1,0 +1,183 @@
+// Finds every way to write a number as a product of wheels, with one wheel from each span.
+//
+// The search is depth first, and keeps its own stack so that it can hand out one answer at a time.
+// It tries a wheel only if that divides what's left of the product, and leaves a quotient that the
+// later wheels are neither too small nor too large to make.
+import big { Integer }
+import ./teeth { Span, Teeth, product_from }
+
+pub type Factorings { spans: Spans, branches: List<Branch> }
+
+// The first few wheels, and what the others have to multiply to.
+type Branch { chosen: List<Teeth>, rest: Integer }
+
+// `least[i]` and `most[i]` are the extremes of the product of the wheels from position i on.
+type Spans { all: List<Span>, least: List<Integer>, most: List<Integer> }
+  claim @least.size == @all.size + 1 and @most.size == @all.size + 1
+  claim every i in 0..=@all.size {
+    @least[i].value() == least_from(@all, i) and @most[i].value() == most_from(@all, i)
+  }
+
+pub spec fn is_factoring(wheels: [Teeth], product: Int, spans: [Span]) -> Bool {
+  fits_from(wheels, spans, 0) and product_from(wheels, 0) == product
+}
+
+// How many more times `next` will return these wheels.
+pub spec fn Factorings.pending(self, wheels: [Teeth]) -> Int {
+  @branches.count(branch => branch.leads_to(wheels, @spans.all))
+}
+
+pub fn Factorings.new(product: Integer, spans: [Span]) -> Factorings {
+  claim every wheels: List<Teeth> {
+    result.pending(wheels) == Int(is_factoring(wheels, product.value(), spans))
+  }
+
+  Factorings { spans: Spans(spans), branches: [Branch { chosen: [], rest: product }] }
+}
+
+pub Factorings is Iterator {
+  // The answers come in ascending order.
+  fn next(edit self) -> List<Teeth>? {
+    claim every wheels: List<Teeth> {
+      (old self).pending(wheels) == @pending(wheels) + Int(result == wheels)
+    }
+
+    claim if result is none {
+      every wheels: List<Teeth> { @pending(wheels) == 0 }
+    }
+
+    while @branches.pop() is some(branch) {
+      invariant every wheels: List<Teeth> { @pending(wheels) == (old self).pending(wheels) }
+
+      if branch.chosen.size < @spans.all.size {
+        @spans.split(branch, edit @branches)
+      } else if branch.chosen.size == @spans.all.size and branch.rest.to_int() == 1 {
+        return branch.chosen
+      }
+    }
+
+    none
+  }
+}
+
+fn Spans.new(spans: [Span]) -> Spans {
+  claim result.all == spans
+
+  var least = List.filled(spans.size + 1, Integer.from_int(1)), most = copy least
+  for at in reverse 0..spans.size {
+    invariant least.size == spans.size + 1 and most.size == spans.size + 1
+    invariant every i in at..=spans.size {
+      least[i].value() == least_from(spans, i) and most[i].value() == most_from(spans, i)
+    }
+
+    least[at] = least[at + 1].mul_int(spans[at].low)
+    most[at] = most[at + 1].mul_int(spans[at].high)
+  }
+
+  Spans { all: copy spans, least, most }
+}
+
+// Pushes a branch for each wheel that could come next, with the smallest on top.
+fn Spans.split(self, branch: Branch, edit branches: List<Branch>) {
+  require branch.chosen.size < @all.size
+  claim every wheels: List<Teeth> {
+    branches.count(each => each.leads_to(wheels, @all))
+      == (old branches).count(each => each.leads_to(wheels, @all))
+        + Int(branch.leads_to(wheels, @all))
+  }
+
+  at = branch.chosen.size
+  span = @worth_trying(at, branch.rest) else return
+  var wheel: Int = span.high
+  while wheel >= span.low {
+    invariant span.low - 1 <= wheel <= span.high
+    invariant every wheels: List<Teeth> {
+      branches.count(each => each.leads_to(wheels, @all))
+        == (old branches).count(each => each.leads_to(wheels, @all))
+          + Int(branch.leads_to(wheels, @all) and wheels[at] > wheel)
+    }
+
+    if exact_quotient(branch.rest, wheel) is some(rest) {
+      branches.push(Branch { chosen: branch.chosen + [wheel], rest })
+    }
+
+    wheel -= 1
+  }
+}
+
+// Returns the wheels at position `at` that leave the later wheels a product within their extremes.
+fn Spans.worth_trying(self, at: Size, rest: Integer) -> Span? {
+  require at < @all.size
+  claim if result is some(span) { @all[at].has(span.low) and @all[at].has(span.high) }
+  claim every wheels: List<Teeth> {
+    if fits_from(wheels, @all, at) and product_from(wheels, at) == rest.value() {
+      result is some(span) and span.has(wheels[at])
+    }
+  }
+
+  prove every wheels: List<Teeth> {
+    if fits_from(wheels, @all, at) {
+      wheels[at] * @least[at + 1].value() <= product_from(wheels, at)
+        and product_from(wheels, at) <= wheels[at] * @most[at + 1].value()
+    }
+  } by {
+    product_is_within_extremes(wheels, @all, at + 1)
+  }
+
+  large_enough = try @all[at].reaching(rest, @most[at + 1])
+  large_enough.not_passing(rest, @least[at + 1])
+}
+
+// Returns none if there's a remainder.
+fn exact_quotient(product: Integer, wheel: Teeth) -> Integer? {
+  claim if result is some(quotient) {
+    quotient.value() * wheel == product.value()
+  } else {
+    product.value() % wheel != 0
+  }
+
+  // This is the search's inner loop, so use machine words where they're enough.
+  if product.to_int() is some(small) {
+    return if small % wheel == 0 { Integer.from_int(small / wheel) } else { none }
+  }
+
+  division = product.div_rem_floor(Integer.from_int(wheel)) else panic("a wheel has teeth")
+  if division.remainder.is_zero() { division.quotient } else { none }
+}
+
+spec fn Branch.leads_to(self, wheels: [Teeth], spans: [Span]) -> Bool {
+  @chosen.is_prefix_of(wheels)
+    and fits_from(wheels, spans, @chosen.size)
+    and product_from(wheels, @chosen.size) == @rest.value()
+}
+
+spec fn fits_from(wheels: [Teeth], spans: [Span], start: Int) -> Bool {
+  wheels.size == spans.size and every i, span in spans { i < start or span.has(wheels[i]) }
+}
+
+spec fn least_from(spans: [Span], start: Int) -> Int {
+  decreases spans.size - start
+  claim result >= 1
+
+  if 0 <= start < spans.size { spans[start].low * least_from(spans, start + 1) } else { 1 }
+}
+
+spec fn most_from(spans: [Span], start: Int) -> Int {
+  decreases spans.size - start
+  claim result >= 1
+
+  if 0 <= start < spans.size { spans[start].high * most_from(spans, start + 1) } else { 1 }
+}
+
+proof fn product_is_within_extremes(wheels: [Teeth], spans: [Span], start: Int) {
+  require 0 <= start, fits_from(wheels, spans, start)
+  decreases spans.size - start
+  claim least_from(spans, start) <= product_from(wheels, start) <= most_from(spans, start)
+
+  if start < spans.size {
+    product_is_within_extremes(wheels, spans, start + 1)
+    rest = product_from(wheels, start + 1)
+    product_grows(spans[start].low, least_from(spans, start + 1), wheels[start], rest)
+    product_grows(wheels[start], rest, spans[start].high, most_from(spans, start + 1))
+  }
+}
