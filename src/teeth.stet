@@ -43,3 +43,16 @@ pub spec fn product_from(counts: [Teeth], start: Int) -> Int {
 
   if 0 <= start < counts.size { counts[start] * product_from(counts, start + 1) } else { 1 }
 }
+
+pub fn product(counts: [Teeth]) -> Integer {
+  claim result.value() == product_from(counts, 0)
+
+  var total = Integer.from_int(1)
+  for at in reverse 0..counts.size {
+    invariant total.value() == product_from(counts, at)
+
+    total = total.mul_int(counts[at])
+  }
+
+  total
+}

@@ -1,0 +1,143 @@
+// Finds every train that meets a request, one at a time.
+//
+// It chooses the pinions first. They fix the product of the wheels, which has to be a whole number,
+// and the wheels are then found by factoring that.
+import big { Integer }
+import ./factoring { Factorings }
+import ./pair { Choice }
+import ./teeth { Teeth, product, product_from }
+import ./train { Request, Train }
+
+// `plans` is a stack of what's still to be tried, and `batch` is the plan that's being factored.
+pub type Search { menu: Menu, plans: List<Plan>, batch: Batch? = none }
+  claim every plan in @plans { plan.chosen.size <= @menu.choices.size }
+
+// A request, and the choices for each of its pairs.
+type Menu { request: Request, choices: List<List<Choice>> }
+  claim @choices.size == @request.pairs.size
+  claim every i, limits in @request.pairs {
+    every wheel: Teeth, pinion: Teeth {
+      @choices[i].count(choice => choice.offers(wheel, pinion)) == Int(limits.allows(wheel, pinion))
+    }
+  }
+
+// A choice for each of the first few pairs.
+type Plan { chosen: List<Choice> }
+
+// The trains that have one set of pinions.
+type Batch { pinions: List<Teeth>, wheels: Factorings }
+
+// How many more times `next` will return this train.
+pub spec fn Search.pending(self, train: Train) -> Int {
+  @plans.count(plan => plan.leads_to(train, @menu.request)) + pending_in(@batch, train)
+}
+
+pub fn Search.new(request: Request) -> Search {
+  claim every train: Train { result.pending(train) == Int(request.is_met_by(train)) }
+
+  menu = Menu { request, choices: request.pairs.map(limits => limits.choices()) }
+  Search { menu, plans: [Plan { chosen: [] }] }
+}
+
+pub Search is Iterator {
+  // The trains come in ascending order of their pinions, and then of their wheels.
+  fn next(edit self) -> Train? {
+    claim every train: Train {
+      (old self).pending(train) == @pending(train) + Int(result == train)
+    }
+
+    claim if result is none {
+      every train: Train { @pending(train) == 0 }
+    }
+
+    loop {
+      invariant every train: Train { @pending(train) == (old self).pending(train) }
+
+      if edit @batch is some(batch) {
+        if batch.wheels.next() is some(wheels) { return Train { wheels, pinions: batch.pinions } }
+      }
+
+      plan = try @plans.pop()
+      if plan.chosen.size < @menu.choices.size {
+        @menu.split(plan, edit @plans)
+      } else {
+        @batch = batch_for(plan, @menu.request)
+      }
+    }
+  }
+}
+
+// Pushes a plan for each choice of the next pair, with the smallest pinion on top.
+fn Menu.split(self, plan: Plan, edit plans: List<Plan>) {
+  require plan.chosen.size < @choices.size
+  claim every each in plans { (old plans).has(each) or each.chosen.size <= @choices.size }
+  claim every train: Train {
+    plans.count(each => each.leads_to(train, @request))
+      == (old plans).count(each => each.leads_to(train, @request))
+        + Int(plan.leads_to(train, @request))
+  }
+
+  at = plan.chosen.size
+  choices = @choices[at]
+  for index, choice in reverse choices {
+    invariant every train: Train {
+      plans.count(each => each.leads_to(train, @request))
+        == (old plans).count(each => each.leads_to(train, @request))
+          + if plan.leads_to(train, @request) {
+            choices[index..].count(each => each.offers(train.wheels[at], train.pinions[at]))
+          } else {
+            0
+          }
+    }
+
+    plans.push(Plan { chosen: plan.chosen + [choice] })
+  }
+}
+
+// Returns none if the product of the wheels wouldn't be a whole number.
+fn batch_for(plan: Plan, request: Request) -> Batch? {
+  require plan.chosen.size == request.pairs.size
+  claim every train: Train {
+    pending_in(result, train) == Int(plan.leads_to(train, request))
+  }
+
+  pinions = plan.chosen.map(choice => choice.pinion)
+  total = try wheel_product(request, pinions)
+  Batch { pinions, wheels: Factorings(total, plan.chosen.map(choice => choice.wheels)) }
+}
+
+// Returns what the wheels have to multiply to, or none if that isn't a whole number.
+fn wheel_product(request: Request, pinions: [Teeth]) -> Integer? {
+  claim every train: Train {
+    if train.pinions == pinions {
+      request.is_rate_of(train)
+        == (result is some(total) and product_from(train.wheels, 0) == total.value())
+    }
+  }
+
+  above = request.beats_per_hour.numerator.mul(product(pinions))
+  below = request.beats_per_hour.denominator.mul_int(request.escape_teeth).mul_int(2)
+  division = above.div_rem_floor(below) else panic("a denominator is never 0")
+  if division.remainder.is_zero() { division.quotient } else { none }
+}
+
+spec fn Plan.leads_to(self, train: Train, request: Request) -> Bool {
+  request.is_rate_of(train)
+    and train.wheels.size == request.pairs.size
+    and train.pinions.size == request.pairs.size
+    and every i, limits in request.pairs {
+      if i < @chosen.size {
+        @chosen[i].offers(train.wheels[i], train.pinions[i])
+      } else {
+        limits.allows(train.wheels[i], train.pinions[i])
+      }
+    }
+}
+
+spec fn pending_in(batch: Batch?, train: Train) -> Int {
+  if batch is some(open) and open.pinions == train.pinions {
+    open.wheels.pending(train.wheels)
+  } else {
+    0
+  }
+}

@@ -1,0 +1,24 @@
+// What a watchmaker asks for, and what counts as an answer.
+import ./fraction { Fraction }
+import ./pair { Limits }
+import ./teeth { Teeth, product_from }
+
+// The pairs are in order, from the wheel that turns once an hour to the escape wheel's pinion.
+pub data Request { beats_per_hour: Fraction, escape_teeth: Teeth, pairs: List<Limits> }
+
+// `wheels[i]` drives `pinions[i]`.
+pub data Train { wheels: List<Teeth>, pinions: List<Teeth> }
+
+pub spec fn Request.is_met_by(self, train: Train) -> Bool {
+  @is_rate_of(train)
+    and train.wheels.size == @pairs.size
+    and train.pinions.size == @pairs.size
+    and every i, limits in @pairs { limits.allows(train.wheels[i], train.pinions[i]) }
+}
+
+// Whether 2 * escape_teeth * wheels / pinions == beats_per_hour, with the denominators multiplied
+// out.
+pub spec fn Request.is_rate_of(self, train: Train) -> Bool {
+  2 * @escape_teeth * product_from(train.wheels, 0) * @beats_per_hour.denominator.value()
+    == @beats_per_hour.numerator.value() * product_from(train.pinions, 0)
+}
