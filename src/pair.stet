@@ -6,6 +6,19 @@ import ./teeth { Span, Teeth }
 // The allowed distances between centers, with both ends.
 pub data Distances { low: Fraction, high: Fraction }
 
+pub Distances is Shown, FromText {
+  misfit = "must be a distance such as 6.75, or a rising range such as 5.5-7"
+
+  fn text(self) -> Text { "{@low}-{@high}" }
+
+  fn read(text: Str) -> Distances? {
+    (first, last) = text.cut('-')
+    low = try Fraction.read(first)
+    high = try Fraction.read(last else first)
+    if low.is_at_most(high) { Distances { low, high } } else { none }
+  }
+}
+
 pub data Limits {
   wheels: Span,
   pinions: List<Teeth>,  // in any order, and perhaps with repeats

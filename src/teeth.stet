@@ -3,10 +3,25 @@ import big { Integer }
 
 pub type Teeth = Int where it >= 1
 
+pub fn read_teeth(text: Str) -> Teeth? { Teeth.of(try text.parse_digits(10)) }
+
 // The counts from `low` to `high`, with both ends.
 pub data Span { low: Teeth, high: Teeth } where low <= high
 
 pub spec fn Span.has(self, count: Int) -> Bool { @low <= count <= @high }
+
+pub Span is Shown, FromText {
+  misfit = "must be a tooth count such as 80, or a rising range such as 60-90"
+
+  fn text(self) -> Text { "{@low}-{@high}" }
+
+  fn read(text: Str) -> Span? {
+    (first, last) = text.cut('-')
+    low = try read_teeth(first)
+    high = try read_teeth(last else first)
+    if low <= high { Span { low, high } } else { none }
+  }
+}
 
 // Returns the counts n for which n * step is at least `least`, or none if there are none.
 pub fn Span.reaching(self, least: Integer, step: Integer) -> Span? {

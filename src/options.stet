@@ -1,0 +1,83 @@
+// The command line, and the request that it stands for.
+import cli
+import ./fraction { Fraction }
+import ./pair { Distances, Limits }
+import ./teeth { Span, Teeth, read_teeth }
+import ./train { Request }
+
+// Lists the gear trains that give a watch an exact beat rate.
+//
+// Give each of --wheels, --pinions, --module and --distance either once, for all the pairs, or once
+// for each pair, starting with the wheel that turns once an hour. Ranges include both ends. A rate,
+// a module or a distance may be a decimal or a fraction.
+pub data Options {
+  beats: Positive,            // beats per hour, such as 18000
+  escape: Count,              // the escape wheel's teeth
+  pairs: Count,               // how many pairs of a wheel and a pinion
+  wheels: List<Span>,         // a wheel's teeth, such as 60-90
+  pinions: List<Pinions>,     // the pinions that the shop can cut, such as 7,8,10
+  module: List<Positive>,     // the tooth size, such as 0.15
+  distance: List<Distances>,  // between centers, in the module's unit, such as 5.5-7
+}
+
+pub Options is cli.Cli {
+  beats as "--beats RATE",
+  escape as "--escape TEETH",
+  pairs as "--pairs COUNT",
+  wheels as "--wheels LOW-HIGH",
+  pinions as "--pinions LIST",
+  module as "--module SIZE",
+  distance as "--distance LOW-HIGH"
+}
+
+pub type Count = Int where it >= 1, "must be 1 or more"
+pub type Positive = Fraction where not it.is_zero(), "must be more than 0"
+
+pub data Pinions { counts: List<Teeth> }
+
+pub Pinions is Shown, FromText {
+  misfit = "must be tooth counts with commas between them, such as 7,8,10"
+
+  fn text(self) -> Text { @counts.map(count => "{count}").join(",") }
+
+  fn read(text: Str) -> Pinions? {
+    var counts = List<Teeth>()
+    for part in text.split(',') { counts.push(try read_teeth(part)) }
+    Pinions { counts }
+  }
+}
+
+// An option that's given neither once nor once for each pair.
+pub type Miscounted { option: Literal, times: Int, pairs: Int }
+
+pub Miscounted is Shown {
+  fn text(self) -> LogLine {
+    if @times == 0 { return "{@option} is needed" }
+    "{@option} was given {@times} times, but --pairs is {@pairs}: give it once, or once for each pair"
+  }
+}
+
+pub fn Options.request(self) -> Request {
+  var pairs = List<Limits>()
+  for at in 0..@pairs {
+    pairs.push(Limits {
+      wheels: @for_pair(at, "--wheels", @wheels),
+      pinions: @for_pair(at, "--pinions", @pinions).counts,
+      module: @for_pair(at, "--module", @module),
+      distances: @for_pair(at, "--distance", @distance),
+    })
+  }
+
+  Request { beats_per_hour: @beats, escape_teeth: @escape, pairs }
+}
+
+fn Options.for_pair<T: Copy>(self, at: Int, option: Literal, values: [T]) -> T {
+  require 0 <= at < @pairs
+
+  if values.size == 1 { return values[0] }
+  if values.size != @pairs {
+    fail Miscounted { option, times: values.size, pairs: @pairs }
+  }
+
+  values[at]
+}

@@ -1,0 +1,56 @@
+import ./helpers { limits, number, span }
+
+fn request_of(line: Str) -> Request {
+  cli.parse<Options>("geartrain", line.words().list()).request()
+}
+
+const valid =
+  "--beats 18000 --escape 15 --pairs 2 --wheels 60-90 --pinions 8 --module 1 --distance 9"
+
+// Returns the message for the valid command line, with one part of it replaced.
+fn refusal(part: Str, replacement: Str) -> Text {
+  _ = request_of(valid.replace(part, replacement)) catch e { return "{e}" }
+  "accepted"
+}
+
+test "an option that's given once serves every pair, and otherwise they go in order" {
+  line = "--beats 18000.5 --escape 15 --pairs 2 --pinions 10,8 --distance 5.5-7"
+    + " --wheels 60-90 --module 0.15 --wheels 80 --module 1/8"
+  expect request_of(line) == Request {
+    beats_per_hour: number("18000.5"),
+    escape_teeth: 15,
+    pairs: [
+      limits(span(60, 90), [10, 8], "0.15", "5.5", "7"),
+      limits(span(80, 80), [10, 8], "1/8", "5.5", "7"),
+    ],
+  }
+}
+
+test "each pair may have its own pinions and distances" {
+  expect request_of("{valid} --pinions 6,7 --distance 0-1/3").pairs
+    == [limits(span(60, 90), [8], "1", "9", "9"), limits(span(60, 90), [6, 7], "1", "0", "1/3")]
+}
+
+test "an option that's missing, or given for only some pairs, is refused" {
+  expect refusal("--module 1", "") == "--module is needed"
+  expect refusal("--pairs 2", "--pairs 3 --wheels 70")
+    == "--wheels was given 2 times, but --pairs is 3: give it once, or once for each pair"
+  expect refusal("--pairs 2", "--pairs 1 --pinions 7")
+    == "--pinions was given 2 times, but --pairs is 1: give it once, or once for each pair"
+}
+
+test "nothing may be zero but a distance" {
+  expect refusal("--beats 18000", "--beats 0") == "--beats: must be more than 0"
+  expect refusal("--escape 15", "--escape 0") == "--escape: must be 1 or more"
+  expect refusal("--pairs 2", "--pairs 0") == "--pairs: must be 1 or more"
+  expect refusal("--module 1", "--module 0.0") == "--module: must be more than 0"
+}
+
+test "a bad range or list is refused" {
+  expect refusal("60-90", each("90-60", "0-9", "60-", "-60", "6.5", "1-2-3", "9".repeat(19)))
+    == "--wheels must be a tooth count such as 80, or a rising range such as 60-90"
+  expect refusal("--pinions 8", "--pinions={each("", "0", "7,", "7,,8", "6-8", "7.5")}")
+    == "--pinions must be tooth counts with commas between them, such as 7,8,10"
+  expect refusal("--distance 9", "--distance={each("7-5.5", "-1-5", "5-", "5,5")}")
+    == "--distance must be a distance such as 6.75, or a rising range such as 5.5-7"
+}
