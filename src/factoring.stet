@@ -4,7 +4,7 @@
 // It tries a wheel only if that divides what's left of the product, and leaves a quotient that the
 // later wheels are neither too small nor too large to make.
 import big { Integer }
-import ./teeth { Span, Teeth, product_from }
+import ./teeth { Span, Teeth, fits_from, least_from, most_from, product_from }
 
 pub type Factorings { spans: Spans, branches: List<Branch> }
 
@@ -121,7 +121,7 @@ fn Spans.worth_trying(self, at: Size, rest: Integer) -> Span? {
         and product_from(wheels, at) <= wheels[at] * @most[at + 1].value()
     }
   } by {
-    product_is_within_extremes(wheels, @all, at + 1)
+    teeth.product_is_within_extremes(wheels, @all, at + 1)
   }
 
   large_enough = try @all[at].reaching(rest, @most[at + 1])
@@ -149,35 +149,4 @@ spec fn Branch.leads_to(self, wheels: [Teeth], spans: [Span]) -> Bool {
   @chosen.is_prefix_of(wheels)
     and fits_from(wheels, spans, @chosen.size)
     and product_from(wheels, @chosen.size) == @rest.value()
-}
-
-spec fn fits_from(wheels: [Teeth], spans: [Span], start: Int) -> Bool {
-  wheels.size == spans.size and every i, span in spans { i < start or span.has(wheels[i]) }
-}
-
-spec fn least_from(spans: [Span], start: Int) -> Int {
-  decreases spans.size - start
-  claim result >= 1
-
-  if 0 <= start < spans.size { spans[start].low * least_from(spans, start + 1) } else { 1 }
-}
-
-spec fn most_from(spans: [Span], start: Int) -> Int {
-  decreases spans.size - start
-  claim result >= 1
-
-  if 0 <= start < spans.size { spans[start].high * most_from(spans, start + 1) } else { 1 }
-}
-
-proof fn product_is_within_extremes(wheels: [Teeth], spans: [Span], start: Int) {
-  require 0 <= start, fits_from(wheels, spans, start)
-  decreases spans.size - start
-  claim least_from(spans, start) <= product_from(wheels, start) <= most_from(spans, start)
-
-  if start < spans.size {
-    product_is_within_extremes(wheels, spans, start + 1)
-    rest = product_from(wheels, start + 1)
-    product_grows(spans[start].low, least_from(spans, start + 1), wheels[start], rest)
-    product_grows(wheels[start], rest, spans[start].high, most_from(spans, start + 1))
-  }
 }

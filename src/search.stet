@@ -1,11 +1,13 @@
 // Finds every train that meets a request, one at a time.
 //
 // It chooses the pinions first. They fix the product of the wheels, which has to be a whole number,
-// and the wheels are then found by factoring that.
+// and the wheels are then found by factoring that. It gives up on the first few pinions as soon as
+// every train that starts with them is too fast, or every one is too slow.
 import big { Integer }
 import ./factoring { Factorings }
 import ./pair { Choice }
-import ./teeth { Teeth, product, product_from }
+import ./reach
+import ./teeth { Span, Teeth, fits_from, product, product_from }
 import ./train { Request, Train }
 
 // `plans` is a stack of what's still to be tried, and `batch` is the plan that's being factored.
@@ -77,6 +79,7 @@ fn Menu.split(self, plan: Plan, edit plans: List<Plan>) {
         + Int(plan.leads_to(train, @request))
   }
 
+  if not @could_reach_rate(plan) { return }
   at = plan.chosen.size
   choices = @choices[at]
   for index, choice in reverse choices {
@@ -92,6 +95,31 @@ fn Menu.split(self, plan: Plan, edit plans: List<Plan>) {
 
     plans.push(Plan { chosen: plan.chosen + [choice] })
   }
+}
+
+fn Menu.could_reach_rate(self, plan: Plan) -> Bool {
+  claim every train: Train {
+    if plan.leads_to(train, @request) { result }
+  }
+
+  var wheels = List<Span>(), pinions = List<Span>()
+  for at, choices in @choices {
+    invariant wheels.size == at and pinions.size == at
+    invariant every train: Train {
+      if plan.leads_to(train, @request) {
+        every i in 0..at {
+          wheels[i].has(train.wheels[i]) and pinions[i].has(train.pinions[i])
+        }
+      }
+    }
+
+    open = if at < plan.chosen.size { plan.chosen[at..=at] } else { choices[..] }
+    bounds = reach.bounds_of(open) else return false
+    wheels.push(bounds.wheels)
+    pinions.push(bounds.pinions)
+  }
+
+  reach.is_between_extremes(@request, wheels, pinions)
 }
 
 // Returns none if the product of the wheels wouldn't be a whole number.
@@ -115,9 +143,26 @@ fn wheel_product(request: Request, pinions: [Teeth]) -> Integer? {
     }
   }
 
-  above = request.beats_per_hour.numerator.mul(product(pinions))
-  below = request.beats_per_hour.denominator.mul_int(request.escape_teeth).mul_int(2)
-  division = above.div_rem_floor(below) else panic("a denominator is never 0")
+  ratio = request.gear_ratio()
+  above = ratio.numerator.mul(product(pinions))
+  division = above.div_rem_floor(ratio.denominator) else panic("a denominator is never 0")
+
+  // A whole product that hits the rate is the quotient, and leaves no remainder.
+  prove every train: Train {
+    if train.pinions == pinions and request.is_rate_of(train) {
+      division.remainder.value() == 0 and division.quotient.value() == product_from(train.wheels, 0)
+    }
+  } by {
+    spec divisor = ratio.denominator.value()
+    division_is_unique(above.value(), divisor, product_from(train.wheels, 0), 0)
+    division_is_unique(
+      above.value(),
+      divisor,
+      division.quotient.value(),
+      division.remainder.value(),
+    )
+  }
+
   if division.remainder.is_zero() { division.quotient } else { none }
 }
 

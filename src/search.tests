@@ -28,6 +28,18 @@ test "products may be too large for a machine word" {
   expect trains("3{"0".repeat(31)}", 15, pairs).size == 1
 }
 
+// There are 5^40 sets of pinions here, so this ends only if the search rules them out in bulk.
+test "a rate at or past the extremes is settled at once" {
+  pairs = List.filled(40, limits(span(60, 100), [6, 7, 8, 10, 12], "1", "0", "99"))
+  slowest = Integer.from_int(5).pow(40).mul_int(30)
+  expect trains("{slowest}", 15, pairs)
+    == [Train { wheels: List.filled(40, 60), pinions: List.filled(40, 12) }]
+  expect trains("{slowest.sub_int(1)}", 15, pairs) == []
+  expect trains("1{"0".repeat(60)}", 15, pairs) == []
+  expect trains("{slowest.mul_int(1000)}", 15, pairs + [limits(span(60, 60), [6], "1", "0", "1")])
+    == []
+}
+
 // The model below works from SPEC.md's words, on small numbers, and calls none of the program's
 // code. Modules and distances are in tenths.
 type Few = Int where 1 <= it <= 6

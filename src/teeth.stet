@@ -71,3 +71,35 @@ pub fn product(counts: [Teeth]) -> Integer {
 
   total
 }
+
+// Whether there's a count for each span, and those from position `start` on are in theirs.
+pub spec fn fits_from(counts: [Teeth], spans: [Span], start: Int) -> Bool {
+  counts.size == spans.size and every i, span in spans { i < start or span.has(counts[i]) }
+}
+
+pub spec fn least_from(spans: [Span], start: Int) -> Int {
+  decreases spans.size - start
+  claim result >= 1
+
+  if 0 <= start < spans.size { spans[start].low * least_from(spans, start + 1) } else { 1 }
+}
+
+pub spec fn most_from(spans: [Span], start: Int) -> Int {
+  decreases spans.size - start
+  claim result >= 1
+
+  if 0 <= start < spans.size { spans[start].high * most_from(spans, start + 1) } else { 1 }
+}
+
+pub proof fn product_is_within_extremes(counts: [Teeth], spans: [Span], start: Int) {
+  require 0 <= start, fits_from(counts, spans, start)
+  decreases spans.size - start
+  claim least_from(spans, start) <= product_from(counts, start) <= most_from(spans, start)
+
+  if start < spans.size {
+    product_is_within_extremes(counts, spans, start + 1)
+    rest = product_from(counts, start + 1)
+    product_grows(spans[start].low, least_from(spans, start + 1), counts[start], rest)
+    product_grows(counts[start], rest, spans[start].high, most_from(spans, start + 1))
+  }
+}

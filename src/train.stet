@@ -22,3 +22,15 @@ pub spec fn Request.is_rate_of(self, train: Train) -> Bool {
   2 * @escape_teeth * product_from(train.wheels, 0) * @beats_per_hour.denominator.value()
     == @beats_per_hour.numerator.value() * product_from(train.pinions, 0)
 }
+
+// Returns how many times an hour the escape wheel has to turn.
+pub fn Request.gear_ratio(self) -> Fraction {
+  claim every train: Train {
+    @is_rate_of(train)
+      == (product_from(train.wheels, 0) * result.denominator.value()
+        == result.numerator.value() * product_from(train.pinions, 0))
+  }
+
+  below = @beats_per_hour.denominator.mul_int(@escape_teeth).mul_int(2)
+  Fraction(@beats_per_hour.numerator, below)
+}
