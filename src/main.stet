@@ -1,6 +1,7 @@
 // geartrain: lists the gear trains that give a watch an exact beat rate.
 import cli
 import io
+import system
 import ./options { Options }
 import ./report
 import ./search { Search }
@@ -46,7 +47,10 @@ fn main() -> u8 {
   var printer = Printer { request }
   with Listing = edit printer { list_trains(request) }
   if printer.count == 0 {
-    return io.report(no_train_code, "geartrain: no train meets these limits")
+    return io.report(
+      no_train_code,
+      "geartrain: {system.unquoted_line(report.why_no_train(request))}",
+    )
   }
 
   io.print_error(printer.count.with_noun("train"))

@@ -31,8 +31,19 @@ test "a rate or a distance may be a fraction" with scenarios {
 
 test "exits with 1 if there's no train" with scenarios {
   with_tool(() => {
-    expect run_command("--beats 257.142857 {one_pair}")
-      == CommandResult { exit_code: 1, stderr: "geartrain: no train meets these limits\n" }
+    expect run_command("--beats 257.142857 {one_pair}") == CommandResult {
+      exit_code: 1,
+      stderr: "geartrain: no train within these limits gives 257.142857 beats per hour\n",
+    }
+  })
+}
+
+test "points out a pair that nothing fits" with scenarios {
+  message = "geartrain: no wheel and pinion of pair 2 have a center distance of 68-69"
+    + " (theirs run from 5.36 to 8)\n"
+  with_tool(() => {
+    expect run_command(classic.replace("6.8", "68-69"))
+      == CommandResult { exit_code: 1, stderr: message }
   })
 }
 
