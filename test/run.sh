@@ -29,3 +29,14 @@ expect_text err '--pairs is needed'
 
 expect_exit 0 --help
 expect_text out '--distance LOW-HIGH'
+
+# A full disk stops a search that would otherwise run for hours, and is never reported as success.
+if [ -c /dev/full ]; then
+  for pairs in 2 8; do
+    code=0
+    "$PROGRAM" --beats 18000 --escape 15 --pairs $pairs --wheels 20-200 --pinions 6,7,8,10,12 \
+      --module 0.15 --distance 0-99 > /dev/full 2> err || code=$?
+    [ "$code" = 101 ] || { echo "expected exit code 101 for a full disk, but got $code"; exit 1; }
+    expect_text err 'the list is incomplete'
+  done
+fi
