@@ -93,6 +93,11 @@ pub fn Limits.center_distance(self, wheel: Teeth, pinion: Teeth) -> Fraction {
   claim result.numerator.value() * 2 * @module.denominator.value()
     == @module.numerator.value() * (wheel + pinion) * result.denominator.value()
 
+  // The distance that's shown for a listed pair is never outside the range that was asked for.
+  claim if @allows(wheel, pinion) {
+    @distances.low.is_at_most(result) and result.is_at_most(@distances.high)
+  }
+
   combined = Integer.from_int(wheel).add_int(pinion)
   Fraction(@module.numerator.mul(combined), @module.denominator.mul_int(2))
 }
