@@ -7,6 +7,7 @@ import big { Integer }
 import ./teeth { Span, Teeth, fits_from, least_from, most_from, product_from }
 
 pub type Factorings { spans: Spans, branches: List<Branch> }
+  claim every branch in @branches { branch.chosen.size <= @spans.all.size }
 
 // The first few wheels, and what the others have to multiply to.
 type Branch { chosen: List<Teeth>, rest: Integer }
@@ -51,7 +52,7 @@ pub Factorings is Iterator {
 
       if branch.chosen.size < @spans.all.size {
         @spans.split(branch, edit @branches)
-      } else if branch.chosen.size == @spans.all.size and branch.rest.to_int() == 1 {
+      } else if branch.rest.to_int() == 1 {
         return branch.chosen
       }
     }
@@ -80,6 +81,7 @@ fn Spans.new(spans: [Span]) -> Spans {
 // Pushes a branch for each wheel that could come next, with the smallest on top.
 fn Spans.split(self, branch: Branch, edit branches: List<Branch>) {
   require branch.chosen.size < @all.size
+  claim every each in branches { (old branches).has(each) or each.chosen.size <= @all.size }
   claim every wheels: List<Teeth> {
     branches.count(each => each.leads_to(wheels, @all))
       == (old branches).count(each => each.leads_to(wheels, @all))
