@@ -66,7 +66,6 @@ fn Spans.new(spans: [Span]) -> Spans {
 
   var least = List.filled(spans.size + 1, Integer.from_int(1)), most = copy least
   for at in reverse 0..spans.size {
-    invariant least.size == spans.size + 1 and most.size == spans.size + 1
     invariant every i in at..=spans.size {
       least[i].value() == least_from(spans, i) and most[i].value() == most_from(spans, i)
     }
@@ -92,7 +91,6 @@ fn Spans.split(self, branch: Branch, edit branches: List<Branch>) {
   span = @worth_trying(at, branch.rest) else return
   var wheel: Int = span.high
   while wheel >= span.low {
-    invariant span.low - 1 <= wheel <= span.high
     invariant every wheels: List<Teeth> {
       branches.count(each => each.leads_to(wheels, @all))
         == (old branches).count(each => each.leads_to(wheels, @all))

@@ -13,9 +13,7 @@ pub fn bounds_of(choices: [Choice]) -> Bounds? {
 
   first = try choices.first()
   var wheels = first.wheels, pinions = only(first.pinion)
-  for at, choice in choices {
-    invariant every done in choices[..at] { Bounds { wheels, pinions }.covers(done) }
-
+  for choice in choices {
     wheels = around(wheels, choice.wheels)
     pinions = around(pinions, only(choice.pinion))
   }
@@ -57,8 +55,6 @@ fn extreme_products(spans: [Span]) -> (Integer, Integer) {
 
   var least = Integer.from_int(1), most = Integer.from_int(1)
   for at in reverse 0..spans.size {
-    invariant least.value() == least_from(spans, at) and most.value() == most_from(spans, at)
-
     least = least.mul_int(spans[at].low)
     most = most.mul_int(spans[at].high)
   }

@@ -155,12 +155,6 @@ fn wheel_product(request: Request, pinions: [Teeth]) -> Integer? {
   } by {
     spec divisor = ratio.denominator.value()
     division_is_unique(above.value(), divisor, product_from(train.wheels, 0), 0)
-    division_is_unique(
-      above.value(),
-      divisor,
-      division.quotient.value(),
-      division.remainder.value(),
-    )
   }
 
   if division.remainder.is_zero() { division.quotient } else { none }

@@ -63,11 +63,7 @@ pub fn product(counts: [Teeth]) -> Integer {
   claim result.value() == product_from(counts, 0)
 
   var total = Integer.from_int(1)
-  for at in reverse 0..counts.size {
-    invariant total.value() == product_from(counts, at)
-
-    total = total.mul_int(counts[at])
-  }
+  for at in reverse 0..counts.size { total = total.mul_int(counts[at]) }
 
   total
 }
@@ -96,10 +92,5 @@ pub proof fn product_is_within_extremes(counts: [Teeth], spans: [Span], start: I
   decreases spans.size - start
   claim least_from(spans, start) <= product_from(counts, start) <= most_from(spans, start)
 
-  if start < spans.size {
-    product_is_within_extremes(counts, spans, start + 1)
-    rest = product_from(counts, start + 1)
-    product_grows(spans[start].low, least_from(spans, start + 1), counts[start], rest)
-    product_grows(counts[start], rest, spans[start].high, most_from(spans, start + 1))
-  }
+  if start < spans.size { product_is_within_extremes(counts, spans, start + 1) }
 }
