@@ -17,3 +17,15 @@
 6. A mistake in my command is refused, and is never passed off as "no train works".
 
 ## Other rules
+- The same wheels or pinions in another order are another train, since they sit on other arbors.
+- A pinion count that's listed twice counts once.
+- The rate and the modules must be above 0, and a distance may be 0. A range that runs backward is a
+  mistake in the command.
+- A tooth count, or the number of pairs, is a whole number from 1 to 2^63 - 1. Only memory limits
+  the pairs further, at about 1.5 KB each.
+- A number has no sign, exponent or thousands separator.
+- Giving `--beats`, `--escape` or `--pairs` twice is a mistake in the command.
+- A distance is printed as its shortest exact decimal, or as a fraction in lowest terms if it has
+  none.
+- With no train, nothing goes to standard output, not even the heading. If some pair has no wheel and
+  pinion that fit its distance, the message names the first such pair.
