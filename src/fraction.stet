@@ -1,6 +1,7 @@
 // Exact numbers, for beat rates, modules and distances.
 import big { Integer }
 import system
+import ./notation { Ratio, decimal_in, number_in }
 
 // A number that's 0 or more. It needn't be in lowest terms, so compare two by `is_at_most`.
 pub type Fraction { pub readonly numerator: Integer, pub readonly denominator: Integer }
@@ -11,6 +12,15 @@ pub fn Fraction.new(take numerator: Integer, take denominator: Integer) -> Fract
   claim result.numerator == old numerator and result.denominator == old denominator
 
   Fraction { numerator, denominator }
+}
+
+pub spec fn Fraction.equals(self, ratio: Ratio) -> Bool {
+  ratio.below > 0 and @numerator.value() * ratio.below == ratio.above * @denominator.value()
+}
+
+// Whether the text is a number, and is exactly this one.
+pub spec fn Fraction.is_written_as(self, text: [u8]) -> Bool {
+  number_in(text) is some(ratio) and @equals(ratio)
 }
 
 pub fn Fraction.is_zero(self) -> Bool {
@@ -35,6 +45,10 @@ pub Fraction is Shown, FromText {
 
   // Reads a decimal, or one decimal over another.
   fn read(text: Str) -> Fraction? {
+    // Every number is accepted, and is read exactly. Anything else is refused.
+    claim (result is none) == (number_in(text) is none)
+    claim if result is some(number) { number.is_written_as(text) }
+
     (above, below) = text.cut('/')
     top = try read_decimal(above)
     bottom = try read_decimal(below else "1")
@@ -45,9 +59,17 @@ pub Fraction is Shown, FromText {
 
 // Reads digits with at most one point among them.
 fn read_decimal(text: Str) -> Fraction? {
+  claim (result is none) == (decimal_in(text) is none)
+  claim if result is some(number) {
+    decimal_in(text) is some(ratio)
+      and number.numerator.value() == ratio.above
+      and number.denominator.value() == ratio.below
+  }
+
   (whole, after_point) = text.cut('.')
   decimals = after_point else ""
   digits = try big.Nat.parse_decimal("{whole}{decimals}", system.no_limit)
+  proof notation.joined_digits(whole, decimals)
   Fraction(digits.to_integer(), Integer.from_int(10).pow(decimals.size))
 }
 

@@ -1,0 +1,36 @@
+// What the text of a number means. The code that reads or prints one is proved against this.
+import big { power }
+
+// The number above / below.
+pub spec data Ratio { above: Int, below: Int }
+
+pub spec fn is_digits(text: [u8]) -> Bool {
+  every c in text { '0' <= c <= '9' }
+}
+
+// A decimal has at least one digit, and at most one point. So 6.75 is 6 + 75/100.
+pub spec fn decimal_in(text: [u8]) -> Ratio? {
+  (whole, after_point) = text.cut('.')
+  decimals = after_point else []
+  if not is_digits(whole) or not is_digits(decimals) { return none }
+  if whole.size + decimals.size == 0 { return none }
+  below = power(10, decimals.size)
+  Ratio { above: value_of_digits(whole, 10) * below + value_of_digits(decimals, 10), below }
+}
+
+// A number is a decimal, or one decimal over another that isn't 0.
+pub spec fn number_in(text: [u8]) -> Ratio? {
+  (before_slash, some(after_slash)) = text.cut('/') else return decimal_in(text)
+  top = try decimal_in(before_slash)
+  bottom = try decimal_in(after_slash)
+  if bottom.above == 0 { return none }
+  Ratio { above: top.above * bottom.below, below: top.below * bottom.above }
+}
+
+pub proof fn joined_digits(high: [u8], low: [u8]) {
+  decreases low.size
+  claim value_of_digits(high + low, 10)
+    == value_of_digits(high, 10) * power(10, low.size) + value_of_digits(low, 10)
+
+  if low.size > 0 { joined_digits(high, low[..low.size - 1]) }
+}
