@@ -37,6 +37,17 @@ pub fn Fraction.is_at_most(self, other: Fraction) -> Bool {
   @numerator.mul(other.denominator).compare(other.numerator.mul(@denominator)) <= 0
 }
 
+// The order of two numbers doesn't depend on the terms that they're written in.
+pub proof fn order_is_kept(a: Fraction, b: Fraction, x: Ratio, y: Ratio) {
+  require a.equals(x), b.equals(y)
+  claim a.is_at_most(b) == x.is_at_most(y)
+
+  spec gap =
+    b.numerator.value() * a.denominator.value() - a.numerator.value() * b.denominator.value()
+  prove gap * (x.below * y.below)
+    == (y.above * x.below - x.above * y.below) * (a.denominator.value() * b.denominator.value())
+}
+
 pub Fraction is Shown, FromText {
   misfit = "must be a number such as 18000, 0.15 or 25.4/120"
 

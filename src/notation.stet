@@ -4,6 +4,10 @@ import big { power }
 // The number above / below.
 pub spec data Ratio { above: Int, below: Int }
 
+pub spec fn Ratio.is_at_most(self, other: Ratio) -> Bool {
+  @above * other.below <= other.above * @below
+}
+
 pub spec fn is_digits(text: [u8]) -> Bool {
   every c in text { '0' <= c <= '9' }
 }
@@ -25,6 +29,17 @@ pub spec fn number_in(text: [u8]) -> Ratio? {
   bottom = try decimal_in(after_slash)
   if bottom.above == 0 { return none }
   Ratio { above: top.above * bottom.below, below: top.below * bottom.above }
+}
+
+// A count is a whole number from 1 to 2^63 - 1, in plain digits.
+pub spec fn count_in(text: [u8]) -> Int? {
+  count = value_of_digits(text, 10)
+  if is_digits(text) and 1 <= count < 1 << 63 { count } else { none }
+}
+
+// A range is LOW-HIGH, or one value that serves as both ends.
+pub spec fn ends_of(text: [u8]) -> ([u8], [u8]) {
+  if text.cut('-') is (low, some(high)) { (low, high) } else { (text, text) }
 }
 
 pub proof fn joined_digits(high: [u8], low: [u8]) {

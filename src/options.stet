@@ -1,6 +1,7 @@
 // The command line, and the request that it stands for.
 import cli
 import ./fraction { Fraction }
+import ./notation { count_in }
 import ./pair { Distances, Limits }
 import ./teeth { Span, Teeth, read_teeth }
 import ./train { Request }
@@ -41,6 +42,14 @@ pub Pinions is Shown, FromText {
   fn text(self) -> Text { @counts.map(count => "{count}").join(",") }
 
   fn read(text: Str) -> Pinions? {
+    // Each count between the commas is read as written, and one that isn't a count spoils the list.
+    spec parts = text.parts(',')
+    claim (result is none) == parts.any(part => count_in(part) is none)
+    claim if result is some(pinions) {
+      pinions.counts.size == parts.size
+        and every i, part in parts { count_in(part) == pinions.counts[i] }
+    }
+
     var counts = List<Teeth>()
     for part in text.split(',') { counts.push(try read_teeth(part)) }
     Pinions { counts }

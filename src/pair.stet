@@ -1,6 +1,7 @@
 // One wheel and the pinion that it drives: which tooth counts fit, and can be cut.
 import big { Integer }
 import ./fraction { Fraction }
+import ./notation { ends_of, number_in }
 import ./teeth { Span, Teeth }
 
 // The allowed distances between centers, with both ends.
@@ -12,9 +13,23 @@ pub Distances is Shown, FromText {
   fn text(self) -> Text { "{@low}-{@high}" }
 
   fn read(text: Str) -> Distances? {
+    // A range of numbers that doesn't run backward is read as written. Anything else is refused.
+    spec ends = ends_of(text)
+    claim if number_in(ends.0) is some(least)
+        and number_in(ends.1) is some(most)
+        and least.is_at_most(most) {
+      result is some(range) and range.low.equals(least) and range.high.equals(most)
+    } else {
+      result is none
+    }
+
     (first, last) = text.cut('-')
     low = try Fraction.read(first)
     high = try Fraction.read(last else first)
+    proof if number_in(ends.0) is some(least) and number_in(ends.1) is some(most) {
+      fraction.order_is_kept(low, high, least, most)
+    }
+
     if low.is_at_most(high) { Distances { low, high } } else { none }
   }
 }

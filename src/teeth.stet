@@ -1,9 +1,14 @@
 // Tooth counts, and ranges of them.
 import big { Integer }
+import ./notation { count_in, ends_of }
 
 pub type Teeth = Int where it >= 1
 
-pub fn read_teeth(text: Str) -> Teeth? { Teeth.of(try text.parse_digits(10)) }
+pub fn read_teeth(text: Str) -> Teeth? {
+  claim result == count_in(text)
+
+  Teeth.of(try text.parse_digits(10))
+}
 
 // The counts from `low` to `high`, with both ends.
 pub data Span { low: Teeth, high: Teeth } where low <= high
@@ -16,6 +21,14 @@ pub Span is Shown, FromText {
   fn text(self) -> Text { "{@low}-{@high}" }
 
   fn read(text: Str) -> Span? {
+    // A range of counts that doesn't run backward is read as written. Anything else is refused.
+    spec ends = ends_of(text)
+    claim if count_in(ends.0) is some(least) and count_in(ends.1) is some(most) and least <= most {
+      result is some(span) and span.low == least and span.high == most
+    } else {
+      result is none
+    }
+
     (first, last) = text.cut('-')
     low = try read_teeth(first)
     high = try read_teeth(last else first)
