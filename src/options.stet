@@ -66,9 +66,38 @@ pub Miscounted is Shown {
   }
 }
 
+// Whether each limit was given once, or once for each pair.
+pub spec fn Options.is_complete(self) -> Bool {
+  [@wheels.size, @pinions.size, @module.size, @distance.size].all(
+    times => times == 1 or times == @pairs
+  )
+}
+
+// Whether the request has just what was given, with each pair's limits on that pair.
+pub spec fn Options.asks_for(self, request: Request) -> Bool {
+  request.beats_per_hour == @beats
+    and request.escape_teeth == @escape
+    and request.pairs.size == @pairs
+    and every at, limits in request.pairs {
+      given_for(at, @wheels) == limits.wheels
+        and given_for(at, @pinions)?.counts == limits.pinions
+        and given_for(at, @module) == limits.module
+        and given_for(at, @distance) == limits.distances
+    }
+}
+
+spec fn given_for<T: Exact>(at: Int, values: [T]) -> T? {
+  values.get(if values.size == 1 { 0 } else { at })
+}
+
 pub fn Options.request(self) -> Request {
+  claim succeeds == @is_complete()
+  claim if succeeds { @asks_for(result) }
+
   var pairs = List<Limits>()
   for at in 0..@pairs {
+    invariant at == 0 or @is_complete()
+
     pairs.push(Limits {
       wheels: @for_pair(at, "--wheels", @wheels),
       pinions: @for_pair(at, "--pinions", @pinions).counts,
