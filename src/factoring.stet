@@ -28,6 +28,13 @@ pub spec fn Factorings.pending(self, wheels: [Teeth]) -> Int {
   @branches.count(branch => branch.leads_to(wheels, @spans.all))
 }
 
+// A limit on how many more branches will be looked at.
+pub spec fn Factorings.work_left(self) -> Int {
+  claim result >= 0
+
+  work_in(@branches, @spans.all)
+}
+
 pub fn Factorings.new(product: Integer, spans: [Span]) -> Factorings {
   claim every wheels: List<Teeth> {
     result.pending(wheels) == Int(is_factoring(wheels, product.value(), spans))
@@ -47,7 +54,12 @@ pub Factorings is Iterator {
       every wheels: List<Teeth> { @pending(wheels) == 0 }
     }
 
+    claim terminates
+    claim if result is not none { @work_left() < (old self).work_left() }
+
     while @branches.pop() is some(branch) {
+      decreases @work_left()
+      invariant @work_left() <= (old self).work_left()
       invariant every wheels: List<Teeth> { @pending(wheels) == (old self).pending(wheels) }
 
       if branch.chosen.size < @spans.all.size {
@@ -87,10 +99,15 @@ fn Spans.split(self, branch: Branch, edit branches: List<Branch>) {
         + Int(branch.leads_to(wheels, @all))
   }
 
+  claim work_in(branches, @all) < work_in(old branches, @all) + tree_size(@all, branch.chosen.size)
+
   at = branch.chosen.size
   span = @worth_trying(at, branch.rest) else return
   var wheel: Int = span.high
   while wheel >= span.low {
+    invariant 0 <= wheel <= span.high
+    invariant work_in(branches, @all)
+      <= work_in(old branches, @all) + (span.high - wheel) * tree_size(@all, at + 1)
     invariant every wheels: List<Teeth> {
       branches.count(each => each.leads_to(wheels, @all))
         == (old branches).count(each => each.leads_to(wheels, @all))
@@ -149,4 +166,18 @@ spec fn Branch.leads_to(self, wheels: [Teeth], spans: [Span]) -> Bool {
   @chosen.is_prefix_of(wheels)
     and fits_from(wheels, spans, @chosen.size)
     and product_from(wheels, @chosen.size) == @rest.value()
+}
+
+spec fn work_in(branches: [Branch], spans: [Span]) -> Int {
+  claim result >= 0
+
+  branches.sum(branch => tree_size(spans, branch.chosen.size))
+}
+
+// A limit on the branches that grow from one with `depth` wheels, counting itself.
+spec fn tree_size(spans: [Span], depth: Int) -> Int {
+  decreases spans.size - depth
+  claim result >= 1
+
+  if 0 <= depth < spans.size { 1 + spans[depth].high * tree_size(spans, depth + 1) } else { 1 }
 }

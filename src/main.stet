@@ -1,4 +1,6 @@
 // geartrain: lists the gear trains that give a watch an exact beat rate.
+must terminate  // Every search ends, though it may take very long.
+
 import cli
 import io
 import system
@@ -50,6 +52,7 @@ fn list_trains(request: Request) {
 
   var search = Search(request)
   while search.next() is some(found) {
+    decreases (search.work_left().0, search.work_left().1)
     invariant every train: Train {
       Listing.add.calls.count(call => call.args.train == train) + search.pending(train)
         == Int(request.is_met_by(train))

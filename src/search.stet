@@ -34,6 +34,13 @@ pub spec fn Search.pending(self, train: Train) -> Int {
   @plans.count(plan => plan.leads_to(train, @menu.request)) + pending_in(@batch, train)
 }
 
+// Limits on the plans that are still to be looked at, and on the work that's left in the batch.
+pub spec fn Search.work_left(self) -> (Int, Int) {
+  claim result.0 >= 0 and result.1 >= 0
+
+  (@menu.work_in(@plans), if @batch is some(batch) { batch.wheels.work_left() } else { 0 })
+}
+
 pub fn Search.new(request: Request) -> Search {
   claim every train: Train { result.pending(train) == Int(request.is_met_by(train)) }
 
@@ -52,7 +59,12 @@ pub Search is Iterator {
       every train: Train { @pending(train) == 0 }
     }
 
+    claim terminates
+    claim if result is not none { @work_left() < (old self).work_left() }
+
     loop {
+      decreases @work_left().0
+      invariant @work_left() <= (old self).work_left()
       invariant every train: Train { @pending(train) == (old self).pending(train) }
 
       if edit @batch is some(batch) {
@@ -79,10 +91,13 @@ fn Menu.split(self, plan: Plan, edit plans: List<Plan>) {
         + Int(plan.leads_to(train, @request))
   }
 
+  claim @work_in(plans) < @work_in(old plans) + @tree_size(plan.chosen.size)
+
   if not @could_reach_rate(plan) { return }
   at = plan.chosen.size
   choices = @choices[at]
   for index, choice in reverse choices {
+    invariant @work_in(plans) == @work_in(old plans) + (choices.size - index) * @tree_size(at + 1)
     invariant every train: Train {
       plans.count(each => each.leads_to(train, @request))
         == (old plans).count(each => each.leads_to(train, @request))
@@ -179,4 +194,18 @@ spec fn pending_in(batch: Batch?, train: Train) -> Int {
   } else {
     0
   }
+}
+
+spec fn Menu.work_in(self, plans: [Plan]) -> Int {
+  claim result >= 0
+
+  plans.sum(plan => @tree_size(plan.chosen.size))
+}
+
+// A limit on the plans that grow from one with `depth` choices, counting itself.
+spec fn Menu.tree_size(self, depth: Int) -> Int {
+  decreases @choices.size - depth
+  claim result >= 1
+
+  if 0 <= depth < @choices.size { 1 + @choices[depth].size * @tree_size(depth + 1) } else { 1 }
 }
