@@ -4,10 +4,11 @@
 // It tries a wheel only if that divides what's left of the product, and leaves a quotient that the
 // later wheels are neither too small nor too large to make.
 import big { Integer }
-import ./teeth { Span, Teeth, fits_from, least_from, most_from, product_from }
+import ./teeth { Span, Teeth, comes_before, fits_from, least_from, most_from, product_from }
 
 pub type Factorings { spans: Spans, branches: List<Branch> }
   claim every branch in @branches { branch.chosen.size <= @spans.all.size }
+  claim has_first_on_top(@branches)
 
 // The first few wheels, and what the others have to multiply to.
 type Branch { chosen: List<Teeth>, rest: Integer }
@@ -44,7 +45,6 @@ pub fn Factorings.new(product: Integer, spans: [Span]) -> Factorings {
 }
 
 pub Factorings is Iterator {
-  // The answers come in ascending order.
   fn next(edit self) -> List<Teeth>? {
     claim every wheels: List<Teeth> {
       (old self).pending(wheels) == @pending(wheels) + Int(result == wheels)
@@ -52,6 +52,11 @@ pub Factorings is Iterator {
 
     claim if result is none {
       every wheels: List<Teeth> { @pending(wheels) == 0 }
+    }
+
+    // The answers come in ascending order.
+    claim every later: List<Teeth> {
+      if result is some(found) and @pending(later) > 0 { comes_before(found, later) }
     }
 
     claim terminates
@@ -65,6 +70,12 @@ pub Factorings is Iterator {
       if branch.chosen.size < @spans.all.size {
         @spans.split(branch, edit @branches)
       } else if branch.rest.to_int() == 1 {
+        prove every later: List<Teeth> {
+          every each in @branches {
+            if each.leads_to(later, @spans.all) { comes_before(branch.chosen, later) }
+          }
+        }
+
         return branch.chosen
       }
     }
@@ -92,6 +103,8 @@ fn Spans.new(spans: [Span]) -> Spans {
 // Pushes a branch for each wheel that could come next, with the smallest on top.
 fn Spans.split(self, branch: Branch, edit branches: List<Branch>) {
   require branch.chosen.size < @all.size
+  proved require has_first_on_top(branches + [branch])
+  claim has_first_on_top(branches)
   claim every each in branches { (old branches).has(each) or each.chosen.size <= @all.size }
   claim every wheels: List<Teeth> {
     branches.count(each => each.leads_to(wheels, @all))
@@ -106,6 +119,13 @@ fn Spans.split(self, branch: Branch, edit branches: List<Branch>) {
   var wheel: Int = span.high
   while wheel >= span.low {
     invariant 0 <= wheel <= span.high
+    invariant has_first_on_top(branches)
+    invariant every smaller: Teeth {
+      if smaller <= wheel {
+        every each in branches { comes_before(branch.chosen + [smaller], each.chosen) }
+      }
+    }
+
     invariant work_in(branches, @all)
       <= work_in(old branches, @all) + (span.high - wheel) * tree_size(@all, at + 1)
     invariant every wheels: List<Teeth> {
@@ -166,6 +186,12 @@ spec fn Branch.leads_to(self, wheels: [Teeth], spans: [Span]) -> Bool {
   @chosen.is_prefix_of(wheels)
     and fits_from(wheels, spans, @chosen.size)
     and product_from(wheels, @chosen.size) == @rest.value()
+}
+
+spec fn has_first_on_top(branches: [Branch]) -> Bool {
+  every upper, branch in branches {
+    every lower in 0..upper { comes_before(branch.chosen, branches[lower].chosen) }
+  }
 }
 
 spec fn work_in(branches: [Branch], spans: [Span]) -> Int {

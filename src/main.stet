@@ -50,12 +50,22 @@ fn list_trains(request: Request) {
   claim fails == (Listing.add failed OutputLost)
   claim before Listing.add(train) { request.is_met_by(train) }
 
+  claim before Listing.add(train) {
+    every Listing.add(earlier) returned _ { earlier.precedes(train) }
+  }
+
   var search = Search(request)
   while search.next() is some(found) {
     decreases (search.work_left().0, search.work_left().1)
     invariant every train: Train {
       Listing.add.calls.count(call => call.args.train == train) + search.pending(train)
         == Int(request.is_met_by(train))
+    }
+
+    invariant every later: Train {
+      every Listing.add(earlier) returned _ {
+        if search.pending(later) > 0 { earlier.precedes(later) }
+      }
     }
 
     Listing.add(found)

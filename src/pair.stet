@@ -63,6 +63,12 @@ pub spec fn Choice.offers(self, wheel: Teeth, pinion: Teeth) -> Bool {
   @pinion == pinion and @wheels.has(wheel)
 }
 
+pub spec fn has_rising_pinions(choices: [Choice]) -> Bool {
+  every later, choice in choices {
+    every earlier in 0..later { choices[earlier].pinion < choice.pinion }
+  }
+}
+
 // Returns a choice for each pinion that some wheel fits, the smallest pinion first.
 pub fn Limits.choices(self) -> List<Choice> {
   // Each pair that's allowed is offered once, and no other is offered.
@@ -70,9 +76,13 @@ pub fn Limits.choices(self) -> List<Choice> {
     result.count(choice => choice.offers(wheel, pinion)) == Int(@allows(wheel, pinion))
   }
 
+  claim has_rising_pinions(result)
+
   var pinions = @pinions.sorted(), choices = List<Choice>()
   pinions.dedup()
   for at, pinion in pinions {
+    invariant has_rising_pinions(choices)
+    invariant every choice in choices { pinions[..at].has(choice.pinion) }
     invariant every w: Teeth, p: Teeth {
       choices.count(choice => choice.offers(w, p)) == Int(pinions[..at].has(p) and @allows(w, p))
     }

@@ -5,18 +5,21 @@
 // every train that starts with them is too fast, or every one is too slow.
 import big { Integer }
 import ./factoring { Factorings }
-import ./pair { Choice }
+import ./pair { Choice, has_rising_pinions }
 import ./reach
-import ./teeth { Span, Teeth, fits_from, product, product_from }
+import ./teeth { Span, Teeth, comes_before, fits_from, product, product_from }
 import ./train { Request, Train }
 
 // `plans` is a stack of what's still to be tried, and `batch` is the plan that's being factored.
 pub type Search { menu: Menu, plans: List<Plan>, batch: Batch? = none }
   claim every plan in @plans { plan.chosen.size <= @menu.choices.size }
+  claim has_first_on_top(@plans)
+  claim if @batch is some(batch) { is_before_all(batch.pinions, @plans) }
 
 // A request, and the choices for each of its pairs.
 type Menu { request: Request, choices: List<List<Choice>> }
   claim @choices.size == @request.pairs.size
+  claim every choices in @choices { has_rising_pinions(choices) }
   claim every i, limits in @request.pairs {
     every wheel: Teeth, pinion: Teeth {
       @choices[i].count(choice => choice.offers(wheel, pinion)) == Int(limits.allows(wheel, pinion))
@@ -49,7 +52,6 @@ pub fn Search.new(request: Request) -> Search {
 }
 
 pub Search is Iterator {
-  // The trains come in ascending order of their pinions, and then of their wheels.
   fn next(edit self) -> Train? {
     claim every train: Train {
       (old self).pending(train) == @pending(train) + Int(result == train)
@@ -57,6 +59,10 @@ pub Search is Iterator {
 
     claim if result is none {
       every train: Train { @pending(train) == 0 }
+    }
+
+    claim every later: Train {
+      if result is some(found) and @pending(later) > 0 { found.precedes(later) }
     }
 
     claim terminates
@@ -84,6 +90,14 @@ pub Search is Iterator {
 // Pushes a plan for each choice of the next pair, with the smallest pinion on top.
 fn Menu.split(self, plan: Plan, edit plans: List<Plan>) {
   require plan.chosen.size < @choices.size
+  proved require has_first_on_top(plans) and is_before_all(plan.pinions(), plans)
+  claim has_first_on_top(plans)
+  claim every earlier: List<Teeth> {
+    if comes_before(earlier, plan.pinions()) and is_before_all(earlier, old plans) {
+      is_before_all(earlier, plans)
+    }
+  }
+
   claim every each in plans { (old plans).has(each) or each.chosen.size <= @choices.size }
   claim every train: Train {
     plans.count(each => each.leads_to(train, @request))
@@ -97,6 +111,17 @@ fn Menu.split(self, plan: Plan, edit plans: List<Plan>) {
   at = plan.chosen.size
   choices = @choices[at]
   for index, choice in reverse choices {
+    invariant has_first_on_top(plans)
+    invariant every smaller in choices[..index] {
+      is_before_all(plan.pinions() + [smaller.pinion], plans)
+    }
+
+    invariant every earlier: List<Teeth> {
+      if comes_before(earlier, plan.pinions()) and is_before_all(earlier, old plans) {
+        is_before_all(earlier, plans)
+      }
+    }
+
     invariant @work_in(plans) == @work_in(old plans) + (choices.size - index) * @tree_size(at + 1)
     invariant every train: Train {
       plans.count(each => each.leads_to(train, @request))
@@ -140,6 +165,7 @@ fn Menu.could_reach_rate(self, plan: Plan) -> Bool {
 // Returns none if the product of the wheels wouldn't be a whole number.
 fn batch_for(plan: Plan, request: Request) -> Batch? {
   require plan.chosen.size == request.pairs.size
+  claim if result is some(batch) { batch.pinions == plan.pinions() }
   claim every train: Train {
     pending_in(result, train) == Int(plan.leads_to(train, request))
   }
@@ -193,6 +219,18 @@ spec fn pending_in(batch: Batch?, train: Train) -> Int {
     open.wheels.pending(train.wheels)
   } else {
     0
+  }
+}
+
+spec fn Plan.pinions(self) -> [Teeth] { @chosen.map(choice => choice.pinion) }
+
+spec fn is_before_all(pinions: [Teeth], plans: [Plan]) -> Bool {
+  every plan in plans { comes_before(pinions, plan.pinions()) }
+}
+
+spec fn has_first_on_top(plans: [Plan]) -> Bool {
+  every upper, plan in plans {
+    every lower in 0..upper { comes_before(plan.pinions(), plans[lower].pinions()) }
   }
 }
 

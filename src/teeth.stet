@@ -64,6 +64,11 @@ pub fn Span.not_passing(self, most: Integer, step: Integer) -> Span? {
   }
 }
 
+// Whether `a` has the smaller count at the first place where the two differ.
+pub spec fn comes_before(a: [Teeth], b: [Teeth]) -> Bool {
+  any at in 0..min(a.size, b.size) { a[..at] == b[..at] and a[at] < b[at] }
+}
+
 // The product of the counts from position `start` on.
 pub spec fn product_from(counts: [Teeth], start: Int) -> Int {
   decreases counts.size - start

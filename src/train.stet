@@ -1,13 +1,19 @@
 // What a watchmaker asks for, and what counts as an answer.
 import ./fraction { Fraction }
 import ./pair { Limits }
-import ./teeth { Teeth, product_from }
+import ./teeth { Teeth, comes_before, product_from }
 
 // The pairs are in order, from the wheel that turns once an hour to the escape wheel's pinion.
 pub data Request { beats_per_hour: Fraction, escape_teeth: Teeth, pairs: List<Limits> }
 
 // `wheels[i]` drives `pinions[i]`.
 pub data Train { wheels: List<Teeth>, pinions: List<Teeth> }
+
+// The list is in ascending order of the pinions, and then of the wheels.
+pub spec fn Train.precedes(self, other: Train) -> Bool {
+  comes_before(@pinions, other.pinions)
+    or (@pinions == other.pinions and comes_before(@wheels, other.wheels))
+}
 
 pub spec fn Request.is_met_by(self, train: Train) -> Bool {
   @is_rate_of(train)
