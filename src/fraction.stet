@@ -1,5 +1,5 @@
 // Exact numbers, for beat rates, modules and distances.
-import big { Integer }
+import big { Integer, Nat, power }
 import system
 import ./notation { Ratio, decimal_in, number_in }
 
@@ -52,7 +52,11 @@ pub Fraction is Shown, FromText {
   misfit = "must be a number such as 18000, 0.15 or 25.4/120"
 
   // Returns the shortest decimal that's exact, or else a fraction in lowest terms.
-  fn text(self) -> Text { @decimal_text() else @ratio_text() }
+  fn text(self) -> Text {
+    claim @is_written_as(result)
+
+    @decimal_text() else @ratio_text()
+  }
 
   // Reads a decimal, or one decimal over another.
   fn read(text: Str) -> Fraction? {
@@ -79,13 +83,15 @@ fn read_decimal(text: Str) -> Fraction? {
 
   (whole, after_point) = text.cut('.')
   decimals = after_point else ""
-  digits = try big.Nat.parse_decimal("{whole}{decimals}", system.no_limit)
+  digits = try Nat.parse_decimal("{whole}{decimals}", system.no_limit)
   proof notation.joined_digits(whole, decimals)
   Fraction(digits.to_integer(), Integer.from_int(10).pow(decimals.size))
 }
 
 // Returns none if the decimal would go on forever.
 fn Fraction.decimal_text(self) -> Text? {
+  claim if result is some(text) { @is_written_as(text) }
+
   // The denominator has fewer factors of 2, or of 5, than it has bits.
   places = @denominator.magnitude.bit_length()
   scaled = @numerator.mul(Integer.from_int(10).pow(places))
@@ -95,13 +101,40 @@ fn Fraction.decimal_text(self) -> Text? {
   digits = division.quotient.decimal().pad_start(places + 1, '0')
   point = digits.size - places
   var end = digits.size
-  while end > point and digits[end - 1] == '0' { end -= 1 }
+  proof notation.padded_digits(division.quotient.value(), places + 1)
+  while end > point and digits[end - 1] == '0' {
+    invariant point <= end <= digits.size
+    invariant value_of_digits(digits.bytes[..end], 10) * power(10, digits.size - end)
+      == division.quotient.value()
+
+    end -= 1
+  }
+
+  spec whole = digits.bytes[..point]
+  spec decimals = digits.bytes[point..end]
+  proof notation.decimal_reads_back(whole, decimals)
+  prove whole + decimals == digits.bytes[..end]
+  proof big.exponents_add(10, end - point, digits.size - end)
+  prove @numerator.value() * power(10, end - point)
+    == value_of_digits(whole + decimals, 10) * @denominator.value()
   if end == point { "{digits[..point]}" } else { "{digits[..point]}.{digits[point..end]}" }
 }
 
 fn Fraction.ratio_text(self) -> Text {
+  claim @is_written_as(result)
+
   common = @numerator.magnitude.gcd(@denominator.magnitude)
-  top = @numerator.magnitude.div_rem(common) else panic("a denominator is never 0")
-  bottom = @denominator.magnitude.div_rem(common) else panic("a denominator is never 0")
-  "{top.quotient}/{bottom.quotient}"
+  top = without_factor(@numerator.magnitude, common)
+  bottom = without_factor(@denominator.magnitude, common)
+  proof notation.ratio_reads_back(top.value(), bottom.value())
+  "{top}/{bottom}"
+}
+
+// The library's gcd isn't proved, so this checks that the factor is one.
+fn without_factor(number: Nat, factor: Nat) -> Nat {
+  claim result.value() * factor.value() == number.value()
+
+  division = number.div_rem(factor) else panic("a denominator is never 0")
+  if not division.remainder.is_zero() { panic("a common factor leaves no remainder") }
+  division.quotient
 }

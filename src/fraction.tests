@@ -35,3 +35,17 @@ test "what's printed reads back as the same number" (numerator: u64, denominator
   number = Fraction(Integer.from_i128(numerator), Integer.from_int(Int(denominator) + 1))
   expect Fraction.read(number.text()) is some(back) and is_same(back, number)
 }
+
+test "every small fraction is printed in its shortest form" {
+  above = each(0..=40)
+  below = each(1..=64)
+  text = Fraction(Integer.from_int(above), Integer.from_int(below)).text()
+  common = above.gcd(below)
+  if 1_000_000 % (below / common) == 0 {
+    millionths = above * 1_000_000 / below
+    decimal = "{millionths / 1_000_000}.{(millionths % 1_000_000).zero_pad(6)}"
+    expect text == decimal.without_trailing_zeros()
+  } else {
+    expect text == "{above / common}/{below / common}"
+  }
+}

@@ -49,3 +49,29 @@ pub proof fn joined_digits(high: [u8], low: [u8]) {
 
   if low.size > 0 { joined_digits(high, low[..low.size - 1]) }
 }
+
+pub proof fn padded_digits(number: Int, width: Int) {
+  require number >= 0
+
+  spec digits = decimal(number).pad_start(width, '0')
+  claim is_digits(digits) and value_of_digits(digits, 10) == number
+
+  int_reads_back(number, width)
+}
+
+pub proof fn decimal_reads_back(whole: [u8], decimals: [u8]) {
+  require is_digits(whole), is_digits(decimals), whole.size > 0
+  claim number_in(whole) == Ratio { above: value_of_digits(whole, 10), below: 1 }
+  claim number_in(whole + "." + decimals)
+    == Ratio { above: value_of_digits(whole + decimals, 10), below: power(10, decimals.size) }
+
+  joined_digits(whole, decimals)
+}
+
+pub proof fn ratio_reads_back(above: Int, below: Int) {
+  require above >= 0, below > 0
+  claim number_in(decimal(above) + "/" + decimal(below)) == Ratio { above, below }
+
+  decimal_back(above)
+  decimal_back(below)
+}
