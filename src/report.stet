@@ -1,30 +1,93 @@
 // What the command prints. The table comes a line at a time, so that each train can be printed as
 // soon as it's found.
+import ./cells { Line, has_cells, is_cell }
+import ./notation { number_in }
+import ./pair { Limits }
+import ./teeth { Teeth }
 import ./train { Request, Train }
 
+pub spec fn is_heading(line: [u8], request: Request) -> Bool {
+  cells = line.word_list()
+  not line.has('\n')
+    and cells.size == 3 * request.pairs.size
+    and every at in 0..request.pairs.size { names_pair(cells, at) }
+}
+
+spec fn names_pair(cells: [List<u8>], at: Int) -> Bool {
+  0 <= 3 * at < cells.size - 2
+    and cells[3 * at] == "wheel" + decimal(at + 1)
+    and cells[3 * at + 1] == "pinion" + decimal(at + 1)
+    and cells[3 * at + 2] == "distance" + decimal(at + 1)
+}
+
 pub fn heading(request: Request) -> Text {
-  var line = ""
-  for number in 1..=request.pairs.size {
-    add_pair(edit line, "wheel{number}", "pinion{number}", "distance{number}")
+  claim is_heading(result, request)
+
+  var line = Line()
+  for at in 0..request.pairs.size {
+    invariant line.cells().size == 3 * at
+    invariant every done in 0..at { names_pair(line.cells(), done) }
+
+    add_pair(edit line, "wheel{at + 1}", "pinion{at + 1}", "distance{at + 1}")
   }
 
-  line.trim_end()
+  line.text()
+}
+
+// A row is one line, with a wheel, a pinion and a center distance for each pair, and nothing else.
+pub spec fn is_row(line: [u8], request: Request, train: Train) -> Bool {
+  cells = line.word_list()
+  not line.has('\n')
+    and cells.size == 3 * request.pairs.size
+    and every at, limits in request.pairs { shows_pair(cells, at, limits, train) }
+}
+
+spec fn shows_pair(cells: [List<u8>], at: Int, limits: Limits, train: Train) -> Bool {
+  0 <= 3 * at < cells.size - 2
+    and train.wheels.get(at) is some(wheel)
+    and train.pinions.get(at) is some(pinion)
+    and cells[3 * at] == decimal(wheel)
+    and cells[3 * at + 1] == decimal(pinion)
+    and is_distance(cells[3 * at + 2], limits, wheel + pinion)
+}
+
+// Whether the text is exactly the module times half the combined teeth.
+spec fn is_distance(text: [u8], limits: Limits, combined_teeth: Int) -> Bool {
+  number_in(text) is some(shown)
+    and shown.above * 2 * limits.module.denominator.value()
+      == limits.module.numerator.value() * combined_teeth * shown.below
 }
 
 pub fn row(request: Request, train: Train) -> Text {
-  var line = ""
+  claim is_row(result, request, train)
+
+  var line = Line()
   for at, limits in request.pairs {
+    invariant line.cells().size == 3 * at
+    invariant every done in 0..at { shows_pair(line.cells(), done, request.pairs[done], train) }
+
     wheel = train.wheels[at]
     pinion = train.pinions[at]
-    add_pair(edit line, "{wheel}", "{pinion}", limits.center_distance(wheel, pinion).text())
+    add_pair(edit line, "{wheel}", "{pinion}", distance_text(limits, wheel, pinion))
   }
 
-  line.trim_end()
+  line.text()
 }
 
-// A cell that's too wide pushes the others along, and still has a space after it.
-fn add_pair(edit line: Text, wheel: Str, pinion: Str, distance: Str) {
-  line.add("{wheel.pad_end(7)} {pinion.pad_end(8)} {distance.pad_end(11)} ")
+fn distance_text(limits: Limits, wheel: Teeth, pinion: Teeth) -> Text {
+  claim is_distance(result, limits, wheel + pinion)
+  claim is_cell(result)
+
+  limits.center_distance(wheel, pinion).text()
+}
+
+fn add_pair(edit line: Line, wheel: Str, pinion: Str, distance: Str) {
+  proved require is_cell(wheel) and is_cell(pinion) and is_cell(distance)
+  claim line.cells() == (old line).cells() + [wheel.bytes, pinion.bytes, distance.bytes]
+
+  line.add(wheel, width: 7)
+  line.add(pinion, width: 8)
+  line.add(distance, width: 11)
 }
 
 // Says why there's no train. A pair that nothing fits is likely a slip, so it's pointed out.
