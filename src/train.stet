@@ -15,11 +15,22 @@ pub spec fn Train.precedes(self, other: Train) -> Bool {
     or (@pinions == other.pinions and comes_before(@wheels, other.wheels))
 }
 
+pub spec fn is_in_order(trains: [Train]) -> Bool {
+  every later, train in trains {
+    every earlier in 0..later { trains[earlier].precedes(train) }
+  }
+}
+
 pub spec fn Request.is_met_by(self, train: Train) -> Bool {
   @is_rate_of(train)
     and train.wheels.size == @pairs.size
     and train.pinions.size == @pairs.size
     and every i, limits in @pairs { limits.allows(train.wheels[i], train.pinions[i]) }
+}
+
+// Whether the list has each train that meets the request once, has no other, and is in order.
+pub spec fn Request.is_answered_by(self, trains: [Train]) -> Bool {
+  is_in_order(trains) and every train: Train { trains.count_of(train) == Int(@is_met_by(train)) }
 }
 
 // Whether 2 * escape_teeth * wheels / pinions == beats_per_hour, with the denominators multiplied

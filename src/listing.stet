@@ -1,0 +1,86 @@
+// Prints the table as the search finds its trains.
+import ./report { is_heading, is_row }
+import ./search { Search }
+import ./train { Request, Train, is_in_order }
+
+// A search may run for hours, so it checks this often that its output is getting through.
+const trains_per_flush = 1000
+
+pub type OutputLost {}
+
+// The trains themselves are kept only in proofs, so memory doesn't grow with the list.
+pub data Listed { count: Int, trains: ProofOnly<List<Train>> }
+
+pub spec fn printed_lines() -> [Text] { Console.print.calls.map(call => call.args.t) }
+
+// A table is a heading and then a row for each train, or nothing at all if there's no train.
+pub spec fn is_table(lines: [Text], request: Request, trains: [Train]) -> Bool {
+  if trains.is_empty() { return lines.is_empty() }
+  lines.size == 1 + trains.size
+    and is_heading(lines[0], request)
+    and every at, train in trains { is_row(lines[1 + at], request, train) }
+}
+
+pub fn list_trains(request: Request) -> Listed {
+  // Each train that meets the request is printed once and in order, and nothing else is printed.
+  claim if succeeds {
+    request.is_answered_by(result.trains)
+      and is_table(printed_lines(), request, result.trains)
+      and result.count == result.trains.size
+  }
+
+  // It stops early only if the output is lost, and even then it has printed no wrong train.
+  claim fails == (flush failed OutputLost)
+  claim before Console.print(line) {
+    is_heading(line, request)
+      or any train: Train { request.is_met_by(train) and is_row(line, request, train) }
+  }
+
+  // It prints in no other way, and checks that its last line got through.
+  claim never uses Stdout except [Console.print, flush]
+  claim if succeeds {
+    after Console.print(_) returned _ { flush returned _ }
+  }
+
+  // Even a list that's cut short is in order.
+  claim before print_row(_, train) {
+    every print_row(_, earlier) returned _ { earlier.precedes(train) }
+  }
+
+  var search = Search(request), listed = Listed { count: 0, trains: proof_only([]) }
+  while search.next() is some(found) {
+    decreases (search.work_left().0, search.work_left().1)
+    invariant listed.count == listed.trains.size
+    invariant is_table(printed_lines(), request, listed.trains)
+    invariant every train: Train {
+      listed.trains.count_of(train) + search.pending(train) == Int(request.is_met_by(train))
+    }
+
+    invariant is_in_order(listed.trains)
+    invariant every print_row(_, earlier) returned _ { listed.trains.has(earlier) }
+    invariant every later: Train {
+      every earlier in listed.trains {
+        if search.pending(later) > 0 { earlier.precedes(later) }
+      }
+    }
+
+    if listed.count == 0 { Console.print(report.heading(request)) }
+    print_row(request, found)
+    listed.count += 1
+    listed.trains = proof_only(listed.trains + [found])
+    if listed.count % trains_per_flush == 0 { flush() }
+  }
+
+  flush()
+  listed
+}
+
+fn print_row(request: Request, train: Train) { Console.print(report.row(request, train)) }
+
+// `busy` only means that the reader is slow.
+fn flush() {
+  claim fails
+    == any Stdout.flush() returned outcome { outcome is :failed(reason) and reason is not :busy }
+
+  if Stdout.flush() is :failed(reason) and reason is not :busy { fail OutputLost {} }
+}
