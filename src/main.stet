@@ -4,17 +4,61 @@ must terminate  // Every search ends, though it may take very long.
 import cli
 import io
 import system
-import ./listing { OutputLost }
+import ./listing { OutputLost, is_table, list_trains, printed_lines }
 import ./options { Options }
 import ./report
+import ./train { Request, Train }
 
 const no_train_code: u8 = 1
 const lost_output_code: u8 = 101  // The runtime's own code for lost output.
 
 fn main() -> u8 {
+  // A sound command is answered, once, for just what it asks, and the answer gives the exit code.
+  claim before answer(request) {
+    answer never called
+      and last cli.read<Options>(_, _, _, _, _) returned given
+      and given.is_complete()
+      and given.asks_for(request)
+  }
+
+  claim (answer called)
+    == any cli.read<Options>(_, _, _, _, _) returned given { given.is_complete() }
+  claim every answer(_) returned code { result == code }
+
+  // A mistake in the command is never passed off as "no train works".
+  claim if answer never called { result != 1 }
+  claim every cli.read<Options>(_, _, _, _, _) returned given { given.is_complete() or result == 2 }
+
+  // Only the help and the table go to standard output.
+  claim never uses Stdout except [cli.read, cli.report, list_trains]
+
   given = cli.read<Options>("geartrain", reject_repeats: true) catch e { return cli.report(e) }
   request = given.request() catch e { return cli.report(cli.invalid("geartrain", e.text())) }
-  listed = listing.list_trains(request) catch OutputLost(_) {
+  answer(request)
+}
+
+// Prints the trains, and returns the exit code.
+fn answer(request: Request) -> u8 {
+  claim result == 0 or result == 1 or result == 101
+
+  // 0 means that there are trains, and that the table has them all.
+  claim if result == 0 {
+    any all: Trains {
+      not all.list.is_empty()
+        and request.is_answered_by(all.list)
+        and is_table(printed_lines(), request, all.list)
+    }
+  }
+
+  // 1 means that no train works.
+  claim if result == 1 {
+    printed_lines().is_empty() and every train: Train { not request.is_met_by(train) }
+  }
+
+  // 101 means that the output was lost.
+  claim (result == 101) == (list_trains failed OutputLost)
+
+  listed = list_trains(request) catch OutputLost(_) {
     return io.report(lost_output_code, "geartrain: the list is incomplete")
   }
 
@@ -25,6 +69,11 @@ fn main() -> u8 {
     )
   }
 
+  spec all = Trains { list: listed.trains }
+  prove request.is_answered_by(all.list)
   io.print_error(listed.count.with_noun("train"))
   0
 }
+
+// Unlike a List in code, this can be of any length.
+spec data Trains { list: List<Train> }
