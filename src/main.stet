@@ -25,9 +25,8 @@ fn main() -> u8 {
     == any cli.read<Options>(_, _, _, _, _) returned given { given.is_complete() }
   claim every answer(_) returned code { result == code }
 
-  // A mistake in the command is never passed off as "no train works".
-  claim if answer never called { result != 1 }
-  claim every cli.read<Options>(_, _, _, _, _) returned given { given.is_complete() or result == 2 }
+  // A mistake in the command is refused, and is never passed off as "no train works".
+  claim if answer never called { result == 2 }
 
   // Only the help and the table go to standard output.
   claim never uses Stdout except [cli.read, cli.report, list_trains]
