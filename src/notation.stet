@@ -31,10 +31,14 @@ pub spec fn number_in(text: [u8]) -> Ratio? {
   Ratio { above: top.above * bottom.below, below: top.below * bottom.above }
 }
 
-// A count is a whole number from 1 to 2^63 - 1, in plain digits.
+// A whole number is plain digits, and is below 2^63.
+pub spec fn whole_in(text: [u8]) -> Int? {
+  whole = value_of_digits(text, 10)
+  if text.size > 0 and is_digits(text) and whole < 1 << 63 { whole } else { none }
+}
+
 pub spec fn count_in(text: [u8]) -> Int? {
-  count = value_of_digits(text, 10)
-  if is_digits(text) and 1 <= count < 1 << 63 { count } else { none }
+  if whole_in(text) is some(count) and count >= 1 { count } else { none }
 }
 
 // A range is LOW-HIGH, or one value that serves as both ends.

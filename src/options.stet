@@ -1,7 +1,7 @@
 // The command line, and the request that it stands for.
 import cli
 import ./fraction { Fraction }
-import ./notation { count_in }
+import ./notation { count_in, whole_in }
 import ./pair { Distances, Limits }
 import ./teeth { Span, Teeth, read_teeth }
 import ./train { Request }
@@ -31,8 +31,23 @@ pub Options is cli.Cli {
   distance as "--distance LOW-HIGH"
 }
 
-pub type Count = Int where it >= 1, "must be 1 or more"
+pub type Count = Whole where it.value >= 1, "must be 1 or more"
 pub type Positive = Fraction where not it.is_zero(), "must be more than 0"
+
+// Unlike an Int on the command line, this can't have a sign.
+pub data Whole { value: Int }
+
+pub Whole is Shown, FromText {
+  misfit = "must be a whole number such as 3 or 15"
+
+  fn text(self) -> Text { "{@value}" }
+
+  fn read(text: Str) -> Whole? {
+    claim result?.value == whole_in(text)
+
+    Whole { value: try text.parse_digits(10) }
+  }
+}
 
 pub data Pinions { counts: List<Teeth> }
 
@@ -69,15 +84,15 @@ pub Miscounted is Shown {
 // Whether each limit was given once, or once for each pair.
 pub spec fn Options.is_complete(self) -> Bool {
   [@wheels.size, @pinions.size, @module.size, @distance.size].all(
-    times => times == 1 or times == @pairs
+    times => times == 1 or times == @pairs.value
   )
 }
 
 // Whether the request has just what was given, with each pair's limits on that pair.
 pub spec fn Options.asks_for(self, request: Request) -> Bool {
   request.beats_per_hour == @beats
-    and request.escape_teeth == @escape
-    and request.pairs.size == @pairs
+    and request.escape_teeth == @escape.value
+    and request.pairs.size == @pairs.value
     and every at, limits in request.pairs {
       given_for(at, @wheels) == limits.wheels
         and given_for(at, @pinions)?.counts == limits.pinions
@@ -95,7 +110,7 @@ pub fn Options.request(self) -> Request {
   claim if succeeds { @asks_for(result) }
 
   var pairs = List<Limits>()
-  for at in 0..@pairs {
+  for at in 0..@pairs.value {
     invariant at == 0 or @is_complete()
 
     pairs.push(Limits {
@@ -106,15 +121,15 @@ pub fn Options.request(self) -> Request {
     })
   }
 
-  Request { beats_per_hour: @beats, escape_teeth: @escape, pairs }
+  Request { beats_per_hour: @beats, escape_teeth: @escape.value, pairs }
 }
 
 fn Options.for_pair<T: Copy>(self, at: Int, option: Literal, values: [T]) -> T {
-  require 0 <= at < @pairs
+  require 0 <= at < @pairs.value
 
   if values.size == 1 { return values[0] }
-  if values.size != @pairs {
-    fail Miscounted { option, times: values.size, pairs: @pairs }
+  if values.size != @pairs.value {
+    fail Miscounted { option, times: values.size, pairs: @pairs.value }
   }
 
   values[at]

@@ -54,3 +54,10 @@ test "a bad range or list is refused" {
   expect refusal("--distance 9", "--distance={each("7-5.5", "-1-5", "5-", "5,5")}")
     == "--distance must be a distance such as 6.75, or a rising range such as 5.5-7"
 }
+
+test "a count of teeth or pairs is plain digits" {
+  (option, count) = each(("--escape", "15"), ("--pairs", "2"))
+  bad = each("+{count}", "-{count}", "{count}.0", "1e1", "1,000", "", "9223372036854775808")
+  expect refusal("{option} {count}", "{option}={bad}")
+    == "{option} must be a whole number such as 3 or 15"
+}
