@@ -75,7 +75,11 @@ pub fn list_trains(request: Request) -> Listed {
   listed
 }
 
-fn print_row(request: Request, train: Train) { Console.print(report.row(request, train)) }
+fn print_row(request: Request, train: Train) {
+  proved require request.is_met_by(train)
+
+  Console.print(report.row(request, train))
+}
 
 // `busy` only means that the reader is slow.
 fn flush() {

@@ -1,5 +1,6 @@
 // geartrain: lists the gear trains that give a watch an exact beat rate.
 must terminate  // Every search ends, though it may take very long.
+must only panic explicitly
 
 import cli
 import io

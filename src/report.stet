@@ -59,6 +59,8 @@ spec fn is_distance(text: [u8], limits: Limits, combined_teeth: Int) -> Bool {
 }
 
 pub fn row(request: Request, train: Train) -> Text {
+  proved require train.wheels.size == request.pairs.size
+    and train.pinions.size == request.pairs.size
   claim is_row(result, request, train)
 
   var line = Line()
