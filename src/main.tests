@@ -1,5 +1,6 @@
 // These tests run the real main on a simulated machine.
 import server/scenarios { CommandResult, run_command, start_command }
+import ./model { Drawn, Few, PairCount, tenths }
 
 fn with_tool(scene: fn()) { scenarios.run(main, autostart: false, scene) }
 
@@ -72,5 +73,65 @@ test "a reader that goes away ends the tool with 141" with scenarios {
     process = start_command(classic)
     process.close_output()
     expect process.wait_for_exit(1m) == 141
+  })
+}
+
+// How the limits are laid out on the command line.
+type Layout = once | pair_by_pair | option_by_option
+
+fn limit_options(pair: Drawn) -> List<Text> {
+  pinions = pair.pinions().map(pinion => "{pinion}").join(",")
+  [
+    "--wheels {pair.fewest()}-{pair.most()}",
+    "--pinions {pinions}",
+    "--module {tenths(pair.module)}",
+    "--distance {tenths(pair.nearest())}-{tenths(pair.farthest())}",
+  ]
+}
+
+fn limit_arguments(pairs: [Drawn], layout: Layout) -> Text {
+  options = match layout {
+    :once => limit_options(pairs[0])
+    :pair_by_pair => pairs.flat_map(pair => limit_options(pair))
+    :option_by_option => [3, 2, 1, 0].flat_map(at => pairs.map(pair => limit_options(pair)[at]))
+  }
+
+  options.join(" ")
+}
+
+fn model_row(pairs: [Drawn], train: Train) -> List<Text> {
+  var cells = List<Text>()
+  for at, pair in pairs {
+    (wheel, pinion) = (train.wheels[at], train.pinions[at])
+    hundredths = 5 * pair.module * (wheel + pinion)
+    distance = "{hundredths / 100}.{(hundredths % 100).zero_pad(2)}"
+    cells.append(["{wheel}", "{pinion}", "{distance.without_trailing_zeros()}"])
+  }
+
+  cells
+}
+
+// This covers what no proof does: that each argument reaches its own option, in the order given.
+test "the command agrees with trying every train" (
+  drawn: [Drawn; 3],
+  count: PairCount,
+  escape_teeth: Few,
+  layout: Layout,
+  extra_beats: model.Slack,
+) with scenarios {
+  pairs = if layout is :once { List.filled(count, drawn[0]) } else { copy drawn[..count] }
+  (sample, below) = model.sample_rate(pairs, escape_teeth)
+  above = sample + extra_beats * below
+  trains = model.trains_with_rate(above, below, escape_teeth, pairs)
+  rate = "--beats {above}/{below} --escape {escape_teeth}"
+  with_tool(() => {
+    outcome = run_command("{rate} {limit_arguments(pairs, layout)} --pairs {count}")
+    if trains.is_empty() {
+      expect outcome.exit_code == 1 and outcome.stdout == ""
+    } else {
+      rows = outcome.stdout.lines()[1..].map(line => line.words().map(word => "{word}"))
+      expect rows == trains.map(train => model_row(pairs, train))
+      expect outcome.exit_code == 0 and outcome.stderr == "{trains.size.with_noun("train")}\n"
+    }
   })
 }

@@ -1,4 +1,5 @@
 import ./helpers { limits, number, span }
+import ./model { Drawn, Few, PairCount, tenths }
 import ./pair { Limits }
 
 fn trains(beats: Str, escape_teeth: Teeth, pairs: [Limits]) -> List<Train> {
@@ -40,66 +41,20 @@ test "a rate at or past the extremes is settled at once" {
     == []
 }
 
-// The model below works from SPEC.md's words, on small numbers, and calls none of the program's
-// code. Modules and distances are in tenths.
-type Few = Int where 1 <= it <= 6
-type Slack = Int where 0 <= it <= 4
-
-// Limits are drawn around a sample wheel and pinion, since a random rate would rarely have a train.
-data Drawn {
-  wheel: Few,
-  pinion: Few,
-  other_pinions: [Few; 2],
-  module: Few,
-  wheel_slack: (Slack, Slack),
-  distance_slack: (Slack, Slack),
+fn limits_of(pair: Drawn) -> Limits {
+  wheels = span(pair.fewest(), pair.most())
+  limits(
+    wheels,
+    pair.pinions(),
+    tenths(pair.module),
+    tenths(pair.nearest()),
+    tenths(pair.farthest()),
+  )
 }
-
-fn Drawn.fewest(self) -> Teeth { max(1, @wheel * 2 - @wheel_slack.0) }
-fn Drawn.most(self) -> Teeth { @wheel * 2 + @wheel_slack.1 }
-fn Drawn.pinions(self) -> List<Teeth> { [@other_pinions[0], @pinion, @other_pinions[1]] }
-fn Drawn.sample_distance(self) -> Int { @module * (@wheel * 2 + @pinion) / 2 }
-fn Drawn.nearest(self) -> Int { max(0, @sample_distance() - 2 * @distance_slack.0) }
-fn Drawn.farthest(self) -> Int { @sample_distance() + 2 * @distance_slack.1 }
-
-fn tenths(n: Int) -> Text { "{n / 10}.{n % 10}" }
-
-fn Drawn.limits(self) -> Limits {
-  wheels = span(@fewest(), @most())
-  limits(wheels, @pinions(), tenths(@module), tenths(@nearest()), tenths(@farthest()))
-}
-
-fn every_train_that_fits(pairs: [Drawn]) -> List<Train> {
-  last = pairs.last() else return [Train { wheels: [], pinions: [] }]
-  var found = List<Train>()
-  for start in every_train_that_fits(pairs[..pairs.size - 1]) {
-    for pinion in 1..=6 {
-      for wheel in last.fewest()..=last.most() {
-        fits = 2 * last.nearest() <= last.module * (wheel + pinion) <= 2 * last.farthest()
-        if fits and last.pinions().has(pinion) {
-          found.push(Train { wheels: start.wheels + [wheel], pinions: start.pinions + [pinion] })
-        }
-      }
-    }
-  }
-
-  found
-}
-
-fn times(counts: [Teeth]) -> Int {
-  var total = 1
-  for count in counts { total *= count }
-  total
-}
-
-type PairCount = Int where 1 <= it <= 3
 
 test "agrees with trying every train" (drawn: [Drawn; 3], count: PairCount, escape_teeth: Few) {
   pairs = drawn[..count]
-  above = 2 * escape_teeth * times(pairs.map(pair => pair.wheel * 2))
-  below = times(pairs.map(pair => pair.pinion))
-  expected = every_train_that_fits(pairs)
-    .filter(train => 2 * escape_teeth * times(train.wheels) * below == above * times(train.pinions))
-    .sorted_by(train => train.pinions + train.wheels)
-  expect trains("{above}/{below}", escape_teeth, pairs.map(pair => pair.limits())) == expected
+  (above, below) = model.sample_rate(pairs, escape_teeth)
+  expect trains("{above}/{below}", escape_teeth, pairs.map(pair => limits_of(pair)))
+    == model.trains_with_rate(above, below, escape_teeth, pairs)
 }

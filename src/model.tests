@@ -1,0 +1,63 @@
+// A model that works from SPEC.md's words, on small numbers, and calls none of the program's code.
+// Modules and distances are in tenths.
+import ./teeth { Teeth }
+import ./train { Train }
+
+pub type Few = Int where 1 <= it <= 6
+pub type Slack = Int where 0 <= it <= 4
+
+// Limits are drawn around a sample wheel and pinion, since a random rate would rarely have a train.
+pub data Drawn {
+  wheel: Few,
+  pinion: Few,
+  other_pinions: [Few; 2],
+  module: Few,
+  wheel_slack: (Slack, Slack),
+  distance_slack: (Slack, Slack),
+}
+
+pub fn Drawn.fewest(self) -> Teeth { max(1, @wheel * 2 - @wheel_slack.0) }
+pub fn Drawn.most(self) -> Teeth { @wheel * 2 + @wheel_slack.1 }
+pub fn Drawn.pinions(self) -> List<Teeth> { [@other_pinions[0], @pinion, @other_pinions[1]] }
+fn Drawn.sample_distance(self) -> Int { @module * (@wheel * 2 + @pinion) / 2 }
+pub fn Drawn.nearest(self) -> Int { max(0, @sample_distance() - 2 * @distance_slack.0) }
+pub fn Drawn.farthest(self) -> Int { @sample_distance() + 2 * @distance_slack.1 }
+
+pub fn tenths(n: Int) -> Text { "{n / 10}.{n % 10}" }
+
+fn every_train_that_fits(pairs: [Drawn]) -> List<Train> {
+  last = pairs.last() else return [Train { wheels: [], pinions: [] }]
+  var found = List<Train>()
+  for start in every_train_that_fits(pairs[..pairs.size - 1]) {
+    for pinion in 1..=6 {
+      for wheel in last.fewest()..=last.most() {
+        fits = 2 * last.nearest() <= last.module * (wheel + pinion) <= 2 * last.farthest()
+        if fits and last.pinions().has(pinion) {
+          found.push(Train { wheels: start.wheels + [wheel], pinions: start.pinions + [pinion] })
+        }
+      }
+    }
+  }
+
+  found
+}
+
+fn times(counts: [Teeth]) -> Int {
+  var total = 1
+  for count in counts { total *= count }
+  total
+}
+
+pub type PairCount = Int where 1 <= it <= 3
+
+// Returns the beats per hour of the sample wheels and pinions, as a numerator and a denominator.
+pub fn sample_rate(pairs: [Drawn], escape_teeth: Few) -> (Int, Int) {
+  above = 2 * escape_teeth * times(pairs.map(pair => pair.wheel * 2))
+  (above, times(pairs.map(pair => pair.pinion)))
+}
+
+pub fn trains_with_rate(above: Int, below: Int, escape_teeth: Few, pairs: [Drawn]) -> List<Train> {
+  every_train_that_fits(pairs)
+    .filter(train => 2 * escape_teeth * times(train.wheels) * below == above * times(train.pinions))
+    .sorted_by(train => train.pinions + train.wheels)
+}
