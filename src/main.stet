@@ -15,6 +15,7 @@ const lost_output_code: u8 = 101  // The runtime's own code for lost output.
 
 fn main() -> u8 {
   // A sound command is answered, once, for just what it asks, and the answer gives the exit code.
+  claim cli.read.calls.size == 1
   claim before answer(request) {
     answer never called
       and last cli.read<Options>(_, _, _, _, _) returned given
