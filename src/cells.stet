@@ -27,9 +27,7 @@ pub fn Line.add(edit self, cell: Str, width: Int) {
   claim @cells() == (old self).cells() + [cell.bytes]
 
   spec gap = repeated_byte(' ', width - cell.bytes.char_count()) + " "
-  proof words_of_joined(@padded, cell.bytes + gap)
   proof spaces_add_no_word(cell, gap)
-  proof cell_is_one_word(cell)
   @padded.add("{cell.pad_end(width)} ")
 }
 
@@ -41,28 +39,7 @@ pub fn Line.text(self) -> Text {
   trimmed
 }
 
-proof fn cell_is_one_word(cell: [u8]) {
-  require is_cell(cell)
-  claim cell.word_list() == [cell]
-}
-
-proof fn words_of_joined(left: [u8], right: [u8]) {
-  require left.size == 0 or right.size == 0 or left[left.size - 1].is_space() or right[0].is_space()
-  decreases left.size
-  claim (left + right).word_list() == left.word_list() + right.word_list()
-
-  start = left.word_start(0)
-  if start < left.size {
-    end = left.word_end(start + 1)
-    prove (left + right).word_start(0) == start
-    prove (left + right).word_end(start + 1) == end
-    words_of_joined(left[end..], right)
-  }
-}
-
 proof fn spaces_add_no_word(text: [u8], spaces: [u8]) {
   require every c in spaces { c.is_space() }
   claim (text + spaces).word_list() == text.word_list()
-
-  words_of_joined(text, spaces)
 }

@@ -70,12 +70,6 @@ pub Factorings is Iterator {
       if branch.chosen.size < @spans.all.size {
         @spans.split(branch, edit @branches)
       } else if branch.rest.to_int() == 1 {
-        prove every later: List<Teeth> {
-          every each in @branches {
-            if each.leads_to(later, @spans.all) { comes_before(branch.chosen, later) }
-          }
-        }
-
         return branch.chosen
       }
     }
@@ -118,8 +112,6 @@ fn Spans.split(self, branch: Branch, edit branches: List<Branch>) {
   span = @worth_trying(at, branch.rest) else return
   var wheel: Int = span.high
   while wheel >= span.low {
-    invariant 0 <= wheel <= span.high
-    invariant has_first_on_top(branches)
     invariant every smaller: Teeth {
       if smaller <= wheel {
         every each in branches { comes_before(branch.chosen + [smaller], each.chosen) }

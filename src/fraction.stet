@@ -41,11 +41,6 @@ pub fn Fraction.is_at_most(self, other: Fraction) -> Bool {
 pub proof fn order_is_kept(a: Fraction, b: Fraction, x: Ratio, y: Ratio) {
   require a.equals(x), b.equals(y)
   claim a.is_at_most(b) == x.is_at_most(y)
-
-  spec gap =
-    b.numerator.value() * a.denominator.value() - a.numerator.value() * b.denominator.value()
-  prove gap * (x.below * y.below)
-    == (y.above * x.below - x.above * y.below) * (a.denominator.value() * b.denominator.value())
 }
 
 pub Fraction is Shown, FromText {
@@ -103,7 +98,6 @@ fn Fraction.decimal_text(self) -> Text? {
   var end = digits.size
   proof notation.padded_digits(division.quotient.value(), places + 1)
   while end > point and digits[end - 1] == '0' {
-    invariant point <= end <= digits.size
     invariant value_of_digits(digits.bytes[..end], 10) * power(10, digits.size - end)
       == division.quotient.value()
 

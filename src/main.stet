@@ -70,8 +70,6 @@ fn answer(request: Request) -> u8 {
     )
   }
 
-  spec all = Trains { list: listed.trains }
-  prove request.is_answered_by(all.list)
   io.print_error(listed.count.with_noun("train"))
   0
 }

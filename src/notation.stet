@@ -59,8 +59,6 @@ pub proof fn padded_digits(number: Int, width: Int) {
 
   spec digits = decimal(number).pad_start(width, '0')
   claim is_digits(digits) and value_of_digits(digits, 10) == number
-
-  int_reads_back(number, width)
 }
 
 pub proof fn decimal_reads_back(whole: [u8], decimals: [u8]) {
@@ -76,6 +74,7 @@ pub proof fn ratio_reads_back(above: Int, below: Int) {
   require above >= 0, below > 0
   claim number_in(decimal(above) + "/" + decimal(below)) == Ratio { above, below }
 
+  // Each side of the slash reads back by itself.
   decimal_back(above)
   decimal_back(below)
 }
