@@ -41,6 +41,13 @@ test "a rate at or past the extremes is settled at once" {
     == []
 }
 
+// 21,630 is a multiple of 103, and no wheel is. Trying each set of pinions would take minutes.
+test "a rate with a factor that no wheel has is settled at once" {
+  pinions: List<Teeth> = [6, 7, 8, 9, 10, 11, 12, 13, 14, 15, 16, 17, 18, 19, 20]
+  pairs = List.filled(5, limits(span(20, 100), pinions, "0.15", "0", "99"))
+  expect trains("21630", 15, pairs) == []
+}
+
 fn limits_of(pair: Drawn) -> Limits {
   wheels = span(pair.fewest(), pair.most())
   limits(
