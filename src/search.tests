@@ -48,6 +48,39 @@ test "a rate with a factor that no wheel has is settled at once" {
   expect trains("21630", 15, pairs) == []
 }
 
+// Returns the least power of the prime that's too large to divide a product of these counts.
+fn too_many(prime: Int, counts: [Teeth], pair_count: Size) -> Integer {
+  var most = 1
+  while counts.any(count => count % (most * prime) == 0) { most *= prime }
+  Integer.from_int(most).pow(pair_count).mul_int(prime)
+}
+
+type Gear = wheel | pinion
+type Fewest = Int where 20 <= it <= 60
+type ShopPinion = Int where 6 <= it <= 20
+
+// With 20 pairs, this too ends only if the search rules the trains out in bulk.
+test "a rate that needs a prime more often than the gears have it is settled at once" (
+  fewest: Fewest,
+  others: [ShopPinion; 3],
+  lacking: Gear,
+) {
+  prime = each(5, 7, 13, 53, 61, 103)
+  pinions: List<Teeth> = [6, 16, others[0], others[1], others[2]]
+  wheels = List.filled_by(41, at => Teeth(fewest + at))
+  one = Integer.from_int(1)
+  var above = if lacking is :wheel { too_many(prime, wheels, 20) } else { one }
+  var below = if lacking is :pinion { too_many(prime, pinions, 20) } else { one }
+
+  // Twos bring the gear ratio near 5 for each pair, so that it's neither too fast nor too slow.
+  middling = Integer.from_int(5).pow(20)
+  while above.compare(below.mul(middling)) < 0 { above = above.mul_int(2) }
+  while above.compare(below.mul(middling)) > 0 { below = below.mul_int(2) }
+
+  pairs = List.filled(20, limits(span(fewest, fewest + 40), pinions, "1", "0", "99"))
+  expect trains("{above.mul_int(30)}/{below}", 15, pairs) == []
+}
+
 fn limits_of(pair: Drawn) -> Limits {
   wheels = span(pair.fewest(), pair.most())
   limits(
