@@ -2,11 +2,13 @@
 //
 // It chooses the pinions first. They fix the product of the wheels, which has to be a whole number,
 // and the wheels are then found by factoring that. It gives up on the first few pinions as soon as
-// every train that starts with them is too fast, or every one is too slow.
+// every train that starts with them is too fast, or every one is too slow. It doesn't start
+// at all if the gears can't supply the factors of the rate.
 import big { Integer }
 import ./factoring { Factorings }
 import ./pair { Choice, has_rising_pinions }
 import ./reach
+import ./supply
 import ./teeth { Span, Teeth, comes_before, fits_from, product, product_from }
 import ./train { Request, Train }
 
@@ -48,6 +50,7 @@ pub fn Search.new(request: Request) -> Search {
   claim every train: Train { result.pending(train) == Int(request.is_met_by(train)) }
 
   menu = Menu { request, choices: request.pairs.map(limits => limits.choices()) }
+  if not supply.has_factors_for(request, menu.choices) { return Search { menu, plans: [] } }
   Search { menu, plans: [Plan { chosen: [] }] }
 }
 

@@ -81,6 +81,12 @@ test "a rate that needs a prime more often than the gears have it is settled at 
   expect trains("{above.mul_int(30)}/{below}", 15, pairs) == []
 }
 
+test "a prime that just one wheel has is found, however wide the range" {
+  most = each(103, 10_060, 10_061, Int.max_value())
+  pairs = [limits(span(60, most), [6], "1", "0", "{most}")]
+  expect trains("515", 15, pairs) == [Train { wheels: [103], pinions: [6] }]
+}
+
 fn limits_of(pair: Drawn) -> Limits {
   wheels = span(pair.fewest(), pair.most())
   limits(

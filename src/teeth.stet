@@ -36,6 +36,12 @@ pub Span is Shown, FromText {
   }
 }
 
+pub fn Span.counts(self) -> List<Teeth> {
+  claim every count: Teeth { result.has(count) == @has(count) }
+
+  List.filled_by(@high - @low + 1, at => Teeth(@low + at))
+}
+
 // Returns the counts n for which n * step is at least `least`, or none if there are none.
 pub fn Span.reaching(self, least: Integer, step: Integer) -> Span? {
   proved require step.value() > 0

@@ -1,0 +1,131 @@
+// A quick test that rules out a whole request, by the factors of its gear ratio.
+//
+// The wheels have to supply the factors above the ratio's line, and the pinions those below it. One
+// gear supplies no more than the least common multiple of all the counts that it could have.
+import big { Integer }
+import ./pair { Choice }
+import ./reach
+import ./teeth { Teeth, product_from }
+import ./train { Request, Train }
+
+// A wider range of wheels is left to the search, since its common multiple is slow to work out.
+const widest_range = 10_000
+
+// Whether each of the train's pairs is among the choices for it.
+pub spec fn is_on_offer(train: Train, menu: [List<Choice>]) -> Bool {
+  train.wheels.size == menu.size and train.pinions.size == menu.size and every i, choices in menu {
+    any choice in choices { choice.offers(train.wheels[i], train.pinions[i]) }
+  }
+}
+
+// Returns false if the rate needs a factor more often than the wheels, or the pinions, can have it.
+pub fn has_factors_for(request: Request, menu: [List<Choice>]) -> Bool {
+  claim every train: Train {
+    if request.is_rate_of(train) and is_on_offer(train, menu) { result }
+  }
+
+  ratio = request.gear_ratio()
+  (above, below) = (ratio.numerator, ratio.denominator)
+  pinions = menu.map(choices => choices.map(choice => choice.pinion))
+  if not could_balance(pinions, above, below) { return false }
+  wheels = wheel_counts(menu) else return true
+  could_balance(wheels, below, above)
+}
+
+// Returns the counts that each wheel could have, or none if a range is empty or too wide.
+fn wheel_counts(menu: [List<Choice>]) -> List<List<Teeth>>? {
+  claim every train: Train {
+    if result is some(gears) and is_on_offer(train, menu) { is_picked_from(train.wheels, gears, 0) }
+  }
+
+  var gears = List<List<Teeth>>()
+  for at, choices in menu {
+    invariant gears.size == at
+    invariant every train: Train {
+      if is_on_offer(train, menu) {
+        every i in 0..at { gears[i].has(train.wheels[i]) }
+      }
+    }
+
+    span = (try reach.bounds_of(choices)).wheels
+    if span.high - span.low > widest_range { return none }
+    gears.push(span.counts())
+  }
+
+  gears
+}
+
+// Whether there's a count for each gear, and those from position `start` on are among theirs.
+spec fn is_picked_from(counts: [Teeth], gears: [List<Teeth>], start: Int) -> Bool {
+  counts.size == gears.size and every i, gear in gears { i < start or gear.has(counts[i]) }
+}
+
+// Returns false if `given`, times a count for each gear, is never a multiple of `needed`.
+fn could_balance(gears: [List<Teeth>], given: Integer, needed: Integer) -> Bool {
+  proved require given.value() >= 0 and needed.value() >= 0
+  claim every counts: List<Teeth>, other: List<Teeth> {
+    if is_picked_from(counts, gears, 0)
+        and product_from(counts, 0) * given.value() == needed.value() * product_from(other, 0) {
+      result
+    }
+  }
+
+  supply = supply_of(gears)
+  most = supply.mul(given)
+  prove every counts: List<Teeth>, other: List<Teeth> {
+    if is_picked_from(counts, gears, 0)
+        and product_from(counts, 0) * given.value() == needed.value() * product_from(other, 0) {
+      most.value()
+        == supply.value() / product_from(counts, 0) * product_from(other, 0) * needed.value()
+    }
+  }
+
+  division = most.div_rem_floor(needed) else return most.is_zero()
+  division.remainder.is_zero()
+}
+
+// Returns a number that the product divides, whichever count each gear has.
+fn supply_of(gears: [List<Teeth>]) -> Integer {
+  claim result.value() >= 1
+  claim every counts: List<Teeth> {
+    if is_picked_from(counts, gears, 0) { result.value() % product_from(counts, 0) == 0 }
+  }
+
+  var supply = Integer.from_int(1)
+  for at, gear in reverse gears {
+    invariant supply.value() >= 1
+    invariant every counts: List<Teeth> {
+      if is_picked_from(counts, gears, at) { supply.value() % product_from(counts, at) == 0 }
+    }
+
+    supply = supply.mul(common_multiple(gear))
+  }
+
+  supply
+}
+
+// Returns the least number that each of the counts divides.
+fn common_multiple(counts: [Teeth]) -> Integer {
+  claim result.value() >= 1
+  claim every count in counts { result.value() % count == 0 }
+
+  var multiple = Integer.from_int(1)
+  for at, count in counts {
+    invariant multiple.value() >= 1
+    invariant every done in counts[..at] { multiple.value() % done == 0 }
+
+    multiple = multiple.mul_int(missing_factor(multiple, count))
+  }
+
+  multiple
+}
+
+// Returns what the number has to be multiplied by for the count to divide it.
+fn missing_factor(number: Integer, count: Teeth) -> Int {
+  proved require number.value() >= 1
+  claim result >= 1 and number.value() * result % count == 0
+
+  division = number.div_rem_floor(Integer.from_int(count)) else panic("a gear has teeth")
+  left_over = division.remainder.to_int() else panic("a remainder is below its divisor")
+  count / count.gcd(left_over)
+}
