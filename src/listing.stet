@@ -42,6 +42,11 @@ pub fn list_trains(request: Request) -> Listed {
     after Console.print(_) returned _ { flush returned _ }
   }
 
+  // No train is held back while it looks for the next, which may take hours or be interrupted.
+  claim before Search.next(_) {
+    after Console.print(_) returned _ { flush returned _ }
+  }
+
   // Even a list that's cut short is in order.
   claim before print_row(_, train) {
     every print_row(_, earlier) returned _ { earlier.precedes(train) }
