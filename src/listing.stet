@@ -3,9 +3,6 @@ import ./report { is_heading, is_row }
 import ./search { Search }
 import ./train { Request, Train, is_in_order }
 
-// A search may run for hours, so it checks this often that its output is getting through.
-const trains_per_flush = 1000
-
 pub type OutputLost {}
 
 // The trains themselves are kept only in proofs, so memory doesn't grow with the list.
@@ -73,10 +70,9 @@ pub fn list_trains(request: Request) -> Listed {
     print_row(request, found)
     listed.count += 1
     listed.trains = proof_only(listed.trains + [found])
-    if listed.count % trains_per_flush == 0 { flush() }
+    flush()
   }
 
-  flush()
   listed
 }
 
