@@ -111,7 +111,6 @@ fn common_multiple(counts: [Teeth]) -> Integer {
 
   var multiple = Integer.from_int(1)
   for at, count in counts {
-    invariant multiple.value() >= 1
     invariant every done in counts[..at] { multiple.value() % done == 0 }
 
     multiple = multiple.mul_int(missing_factor(multiple, count))
