@@ -84,6 +84,7 @@ fn print_row(request: Request, train: Train) {
 
 // `busy` only means that the reader is slow.
 fn flush() {
+  claim Stdout.flush called
   claim fails
     == any Stdout.flush() returned outcome { outcome is :failed(reason) and reason is not :busy }
 
