@@ -6,6 +6,9 @@
   wheel that is no larger than its pinion is listed if the given limits allow it.
 - **Does each pair have its own pinion counts?** A shop's cutters depend on the module, so each
   pair may be given its own. One list can also serve them all.
+- **Should absurd sizes be refused?** SPEC.md sets no limits, so none is set. But millions of pairs
+  can use up memory, and wheels are tried one by one, so a rate of 3 * 10^16 with wheels up to
+  2^63 - 1 runs silently. A cap on each would turn those into mistakes in the command.
 
 ## Rules that must always hold
 1. Every train that's listed beats at exactly the rate that I asked for.
@@ -22,7 +25,7 @@
 - The rate and the modules must be above 0, and a distance may be 0. A range that runs backward is a
   mistake in the command.
 - A tooth count, or the number of pairs, is a whole number from 1 to 2^63 - 1. Only memory limits
-  the pairs further, at about 1.5 KB each.
+  the pairs further. It can grow as the square of their number: 2,000 pairs may take 250 MB.
 - A number has no sign, exponent or thousands separator.
 - Giving `--beats`, `--escape` or `--pairs` twice is a mistake in the command.
 - A distance is printed as its shortest exact decimal, or as a fraction in lowest terms if it has
