@@ -2,9 +2,11 @@
 //
 // The search is depth first, and keeps its own stack so that it can hand out one answer at a time.
 // It tries a wheel only if that divides what's left of the product, and leaves a quotient that the
-// later wheels are neither too small nor too large to make.
+// later wheels are neither too small nor too large to make. Marks can also fix the product of the
+// last few wheels.
 import big { Integer }
-import ./teeth { Span, Teeth, comes_before, fits_from, least_from, most_from, product_from }
+import ./fraction
+import ./teeth { Span, Teeth, comes_before, fits_from, product_from }
 
 pub type Factorings { spans: Spans, branches: List<Branch> }
   claim every branch in @branches { branch.chosen.size <= @spans.all.size }
@@ -13,20 +15,43 @@ pub type Factorings { spans: Spans, branches: List<Branch> }
 // The first few wheels, and what the others have to multiply to.
 type Branch { chosen: List<Teeth>, rest: Integer }
 
-// `least[i]` and `most[i]` are the extremes of the product of the wheels from position i on.
-type Spans { all: List<Span>, least: List<Integer>, most: List<Integer> }
-  claim @least.size == @all.size + 1 and @most.size == @all.size + 1
-  claim every i in 0..=@all.size {
-    @least[i].value() == least_from(@all, i) and @most[i].value() == most_from(@all, i)
-  }
+// The wheels from position `at` on have to multiply to `rest`.
+pub data Mark { at: Size, rest: Integer }
 
-pub spec fn is_factoring(wheels: [Teeth], product: Int, spans: [Span]) -> Bool {
-  fits_from(wheels, spans, 0) and product_from(wheels, 0) == product
+// `least[i]` and `most[i]` bound the product of the wheels from position i on.
+type Spans { all: List<Span>, marks: List<Mark>, least: List<Integer>, most: List<Integer> }
+  claim are_sound(@marks, @all)
+  claim @least.size == @all.size + 1 and @most.size == @all.size + 1
+  claim every i in 0..=@all.size { are_bounds(@least[i], @most[i], @all, @marks, i) }
+
+pub spec fn is_factoring(wheels: [Teeth], product: Int, spans: [Span], marks: [Mark]) -> Bool {
+  fits_from(wheels, spans, 0)
+    and meets_from(wheels, marks, 0)
+    and product_from(wheels, 0) == product
+}
+
+// Whether the wheels meet each mark from position `start` on.
+pub spec fn meets_from(wheels: [Teeth], marks: [Mark], start: Int) -> Bool {
+  every mark in marks {
+    mark.at < start or product_from(wheels, mark.at) == mark.rest.value()
+  }
+}
+
+pub spec fn are_sound(marks: [Mark], spans: [Span]) -> Bool {
+  every mark in marks { mark.at <= spans.size and mark.rest.value() >= 1 }
+}
+
+spec fn are_bounds(least: Integer, most: Integer, spans: [Span], marks: [Mark], at: Int) -> Bool {
+  least.value() >= 1 and most.value() >= 1 and every wheels: List<Teeth> {
+    if fits_from(wheels, spans, at) and meets_from(wheels, marks, at) {
+      least.value() <= product_from(wheels, at) <= most.value()
+    }
+  }
 }
 
 // How many more times `next` will return these wheels.
 pub spec fn Factorings.pending(self, wheels: [Teeth]) -> Int {
-  @branches.count(branch => branch.leads_to(wheels, @spans.all))
+  @branches.count(branch => branch.leads_to(wheels, @spans))
 }
 
 // A limit on how many more branches will be looked at.
@@ -36,12 +61,13 @@ pub spec fn Factorings.work_left(self) -> Int {
   work_in(@branches, @spans.all)
 }
 
-pub fn Factorings.new(product: Integer, spans: [Span]) -> Factorings {
+pub fn Factorings.new(product: Integer, spans: [Span], marks: [Mark]) -> Factorings {
+  proved require are_sound(marks, spans)
   claim every wheels: List<Teeth> {
-    result.pending(wheels) == Int(is_factoring(wheels, product.value(), spans))
+    result.pending(wheels) == Int(is_factoring(wheels, product.value(), spans, marks))
   }
 
-  Factorings { spans: Spans(spans), branches: [Branch { chosen: [], rest: product }] }
+  Factorings { spans: Spans(spans, marks), branches: [Branch { chosen: [], rest: product }] }
 }
 
 pub Factorings is Iterator {
@@ -67,6 +93,7 @@ pub Factorings is Iterator {
       invariant @work_left() <= (old self).work_left()
       invariant every wheels: List<Teeth> { @pending(wheels) == (old self).pending(wheels) }
 
+      if not branch.could_meet(@spans.marks) { continue }
       if branch.chosen.size < @spans.all.size {
         @spans.split(branch, edit @branches)
       } else if branch.rest.to_int() == 1 {
@@ -78,32 +105,59 @@ pub Factorings is Iterator {
   }
 }
 
-fn Spans.new(spans: [Span]) -> Spans {
-  claim result.all == spans
+fn Spans.new(spans: [Span], marks: [Mark]) -> Spans {
+  proved require are_sound(marks, spans)
+  claim result.all == spans and result.marks == marks
 
   var least = List.filled(spans.size + 1, Integer.from_int(1)), most = copy least
   for at in reverse 0..spans.size {
-    invariant every i in at..=spans.size {
-      least[i].value() == least_from(spans, i) and most[i].value() == most_from(spans, i)
-    }
+    invariant every i in at..=spans.size { are_bounds(least[i], most[i], spans, marks, i) }
 
-    least[at] = least[at + 1].mul_int(spans[at].low)
-    most[at] = most[at + 1].mul_int(spans[at].high)
+    if marks.first_where(mark => mark.at == at) is some(mark) {
+      least[at] = mark.rest
+      most[at] = mark.rest
+    } else {
+      least[at] = least[at + 1].mul_int(spans[at].low)
+      most[at] = most[at + 1].mul_int(spans[at].high)
+    }
   }
 
-  Spans { all: copy spans, least, most }
+  Spans { all: copy spans, marks: copy marks, least, most }
+}
+
+// Returns false if the branch misses a mark that it has reached, or has used a factor that the
+// wheels past a later mark need.
+fn Branch.could_meet(self, marks: [Mark]) -> Bool {
+  claim if result { @meets_here(marks) }
+  claim every wheels: List<Teeth> {
+    if product_from(wheels, @chosen.size) == @rest.value()
+        and meets_from(wheels, marks, @chosen.size) {
+      result
+    }
+  }
+
+  at = @chosen.size
+  if marks.any(mark => mark.at == at and mark.rest.compare(@rest) != 0) { return false }
+  next = marks.first_where(mark => mark.at > at) else return true
+  fraction.whole_quotient(@rest, next.rest) is not none
+}
+
+spec fn Branch.meets_here(self, marks: [Mark]) -> Bool {
+  every mark in marks {
+    mark.at != @chosen.size or mark.rest.value() == @rest.value()
+  }
 }
 
 // Pushes a branch for each wheel that could come next, with the smallest on top.
 fn Spans.split(self, branch: Branch, edit branches: List<Branch>) {
   require branch.chosen.size < @all.size
-  proved require has_first_on_top(branches + [branch])
+  proved require has_first_on_top(branches + [branch]) and branch.meets_here(@marks)
   claim has_first_on_top(branches)
   claim every each in branches { (old branches).has(each) or each.chosen.size <= @all.size }
   claim every wheels: List<Teeth> {
-    branches.count(each => each.leads_to(wheels, @all))
-      == (old branches).count(each => each.leads_to(wheels, @all))
-        + Int(branch.leads_to(wheels, @all))
+    branches.count(each => each.leads_to(wheels, self))
+      == (old branches).count(each => each.leads_to(wheels, self))
+        + Int(branch.leads_to(wheels, self))
   }
 
   claim work_in(branches, @all) < work_in(old branches, @all) + tree_size(@all, branch.chosen.size)
@@ -121,9 +175,9 @@ fn Spans.split(self, branch: Branch, edit branches: List<Branch>) {
     invariant work_in(branches, @all)
       <= work_in(old branches, @all) + (span.high - wheel) * tree_size(@all, at + 1)
     invariant every wheels: List<Teeth> {
-      branches.count(each => each.leads_to(wheels, @all))
-        == (old branches).count(each => each.leads_to(wheels, @all))
-          + Int(branch.leads_to(wheels, @all) and wheels[at] > wheel)
+      branches.count(each => each.leads_to(wheels, self))
+        == (old branches).count(each => each.leads_to(wheels, self))
+          + Int(branch.leads_to(wheels, self) and wheels[at] > wheel)
     }
 
     if exact_quotient(branch.rest, wheel) is some(rest) {
@@ -139,18 +193,18 @@ fn Spans.worth_trying(self, at: Size, rest: Integer) -> Span? {
   require at < @all.size
   claim if result is some(span) { @all[at].has(span.low) and @all[at].has(span.high) }
   claim every wheels: List<Teeth> {
-    if fits_from(wheels, @all, at) and product_from(wheels, at) == rest.value() {
+    if fits_from(wheels, @all, at)
+        and meets_from(wheels, @marks, at)
+        and product_from(wheels, at) == rest.value() {
       result is some(span) and span.has(wheels[at])
     }
   }
 
   prove every wheels: List<Teeth> {
-    if fits_from(wheels, @all, at) {
+    if fits_from(wheels, @all, at) and meets_from(wheels, @marks, at) {
       wheels[at] * @least[at + 1].value() <= product_from(wheels, at)
         and product_from(wheels, at) <= wheels[at] * @most[at + 1].value()
     }
-  } by {
-    teeth.product_is_within_extremes(wheels, @all, at + 1)
   }
 
   large_enough = try @all[at].reaching(rest, @most[at + 1])
@@ -170,13 +224,13 @@ fn exact_quotient(product: Integer, wheel: Teeth) -> Integer? {
     return if small % wheel == 0 { Integer.from_int(small / wheel) } else { none }
   }
 
-  division = product.div_rem_floor(Integer.from_int(wheel)) else panic("a wheel has teeth")
-  if division.remainder.is_zero() { division.quotient } else { none }
+  fraction.whole_quotient(product, Integer.from_int(wheel))
 }
 
-spec fn Branch.leads_to(self, wheels: [Teeth], spans: [Span]) -> Bool {
+spec fn Branch.leads_to(self, wheels: [Teeth], spans: Spans) -> Bool {
   @chosen.is_prefix_of(wheels)
-    and fits_from(wheels, spans, @chosen.size)
+    and fits_from(wheels, spans.all, @chosen.size)
+    and meets_from(wheels, spans.marks, @chosen.size)
     and product_from(wheels, @chosen.size) == @rest.value()
 }
 

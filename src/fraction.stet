@@ -37,6 +37,19 @@ pub fn Fraction.is_at_most(self, other: Fraction) -> Bool {
   @numerator.mul(other.denominator).compare(other.numerator.mul(@denominator)) <= 0
 }
 
+// Returns none if there's a remainder.
+pub fn whole_quotient(above: Integer, below: Integer) -> Integer? {
+  proved require below.value() > 0
+  claim if result is some(quotient) {
+    quotient.value() * below.value() == above.value()
+  } else {
+    above.value() % below.value() != 0
+  }
+
+  division = above.div_rem_floor(below) else panic("a divisor is never 0")
+  if division.remainder.is_zero() { division.quotient } else { none }
+}
+
 // The order of two numbers doesn't depend on the terms that they're written in.
 pub proof fn order_is_kept(a: Fraction, b: Fraction, x: Ratio, y: Ratio) {
   require a.equals(x), b.equals(y)

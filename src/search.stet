@@ -175,7 +175,7 @@ fn batch_for(plan: Plan, request: Request) -> Batch? {
 
   pinions = plan.chosen.map(choice => choice.pinion)
   total = try wheel_product(request, pinions)
-  Batch { pinions, wheels: Factorings(total, plan.chosen.map(choice => choice.wheels)) }
+  Batch { pinions, wheels: Factorings(total, plan.chosen.map(choice => choice.wheels), []) }
 }
 
 // Returns what the wheels have to multiply to, or none if that isn't a whole number.
