@@ -43,8 +43,40 @@ test "points out a pair that nothing fits" with scenarios {
   message = "geartrain: no wheel and pinion of pair 2 have a center distance of 68-69"
     + " (theirs run from 5.36 to 8)\n"
   with_tool(() => {
-    expect run_command(classic.replace("6.8", "68-69"))
-      == CommandResult { exit_code: 1, stderr: message }
+    for turns in ["", " --turns 2:60"] {
+      expect run_command(classic.replace("6.8", "68-69") + turns)
+        == CommandResult { exit_code: 1, stderr: message }
+    }
+  })
+}
+
+const shop = "--beats 18000 --escape 15 --pairs 3 --wheels 60-100 --pinions 6,7,8,10,12"
+  + " --module 0.15 --distance 5-8"
+
+test "--turns keeps the trains that have those speeds" with scenarios {
+  arguments = "--beats 18000 --escape 15 --pairs 3 --wheels 60-80 --pinions 8,10 --module 0.15"
+    + " --distance 5-8 --turns 2:60 --turns 1:15/2"
+  listing = """
+    wheel1  pinion1  distance1   wheel2  pinion2  distance2   wheel3  pinion3  distance3
+    60      8        5.1         64      8        5.4         80      8        6.6
+    60      8        5.1         80      10       6.75        80      8        6.6
+    75      10       6.375       64      8        5.4         80      8        6.6
+    75      10       6.375       80      10       6.75        80      8        6.6
+
+    """
+  with_tool(() => {
+    expect run_command(arguments) == CommandResult { stdout: listing, stderr: "4 trains\n" }
+  })
+}
+
+test "a speed that can't be met, or contradicts the beat rate, leaves no train" with scenarios {
+  message = "geartrain: no train within these limits gives 18000 beats per hour"
+    + " with the speeds that --turns fixes\n"
+  with_tool(() => {
+    for speed in ["3:60", "1:1000", "2:103"] {
+      expect run_command("{shop} --turns {speed}")
+        == CommandResult { exit_code: 1, stderr: message }
+    }
   })
 }
 
@@ -56,6 +88,7 @@ fn expect_refusal(arguments: Str, message: Str) {
 test "exits with 2 for a mistake in the command" with scenarios {
   with_tool(() => {
     expect_refusal(one_pair, "--beats is needed")
+    expect_refusal("{shop} --turns 4:60", "--turns names pair 4, but --pairs is 3")
     expect_refusal("--beats 1 --beats 2 {one_pair}", "--beats was given twice")
     expect_refusal(
       "--beats 18,000 {one_pair}",

@@ -61,3 +61,29 @@ pub fn trains_with_rate(above: Int, below: Int, escape_teeth: Few, pairs: [Drawn
     .filter(train => 2 * escape_teeth * times(train.wheels) * below == above * times(train.pinions))
     .sorted_by(train => train.pinions + train.wheels)
 }
+
+// A pair's pinion has to turn above / below times an hour. The first pair is number 1.
+pub data Fixed { pair: Int, above: Int, below: Int }
+
+// Whether a pair's speed is left free, fixed at the sample's, or fixed at twice that.
+pub type Fixing = free | as_sample | doubled
+
+// Returns the speeds from the last pair to the first, since they may be given in any order.
+pub fn fixed_speeds(pairs: [Drawn], fixings: [Fixing]) -> List<Fixed> {
+  var speeds = List<Fixed>()
+  for pair in reverse 1..pairs.size + 1 {
+    if fixings[pair - 1] is :free { continue }
+    factor = if fixings[pair - 1] is :doubled { 2 } else { 1 }
+    above = factor * times(pairs[..pair].map(each => each.wheel * 2))
+    speeds.push(Fixed { pair, above, below: times(pairs[..pair].map(each => each.pinion)) })
+  }
+
+  speeds
+}
+
+pub fn turns_at(train: Train, speeds: [Fixed]) -> Bool {
+  speeds.all(speed => {
+    times(train.wheels[..speed.pair]) * speed.below
+      == speed.above * times(train.pinions[..speed.pair])
+  })
+}

@@ -3,6 +3,7 @@ import cli
 import ./fraction { Fraction }
 import ./notation { count_in, whole_in }
 import ./pair { Distances, Limits }
+import ./speed { Speed }
 import ./teeth { Span, Teeth, read_teeth }
 import ./train { Request }
 
@@ -11,6 +12,9 @@ import ./train { Request }
 // Give each of --wheels, --pinions, --module and --distance either once, for all the pairs, or once
 // for each pair, starting with the wheel that turns once an hour. Ranges include both ends. A rate,
 // a module or a distance may be a decimal or a fraction.
+//
+// --turns keeps only the trains in which that pair's pinion turns exactly RATE times an hour. Give
+// it once for each pair whose speed you want to fix.
 pub data Options {
   beats: Positive,            // beats per hour, such as 18000
   escape: Count,              // the escape wheel's teeth
@@ -19,6 +23,7 @@ pub data Options {
   pinions: List<Pinions>,     // the pinions that the shop can cut, such as 7,8,10
   module: List<Positive>,     // the tooth size, such as 0.15
   distance: List<Distances>,  // between centers, in the module's unit, such as 5.5-7
+  turns: List<Speed>,         // a pinion's turns per hour, such as 2:60 for a seconds hand
 }
 
 pub Options is cli.Cli {
@@ -28,7 +33,8 @@ pub Options is cli.Cli {
   wheels as "--wheels LOW-HIGH",
   pinions as "--pinions LIST",
   module as "--module SIZE",
-  distance as "--distance LOW-HIGH"
+  distance as "--distance LOW-HIGH",
+  turns as "--turns PAIR:RATE"
 }
 
 pub type Count = Whole where it.value >= 1, "must be 1 or more"
@@ -71,18 +77,34 @@ pub Pinions is Shown, FromText {
   }
 }
 
-// An option that's given neither once nor once for each pair.
-pub type Miscounted { option: Literal, times: Int, pairs: Int }
+// Options that are each well formed, but don't go together.
+pub type Mistake =
+  | miscounted(option: Literal, times: Int, pairs: Int)
+  | no_such_pair(pair: Int, pairs: Int)
+  | pair_named_twice(pair: Int)
 
-pub Miscounted is Shown {
+pub Mistake is Shown {
   fn text(self) -> LogLine {
-    if @times == 0 { return "{@option} is needed" }
-    "{@option} was given {@times} times, but --pairs is {@pairs}: give it once, or once for each pair"
+    match self {
+      :miscounted(option, 0, _) => "{option} is needed"
+      :miscounted(option, times, pairs) => "{option} was given {times} times, but --pairs is {pairs}: give it once, or once for each pair"
+      :no_such_pair(pair, pairs) => "--turns names pair {pair}, but --pairs is {pairs}"
+      :pair_named_twice(pair) => "--turns names pair {pair} twice"
+    }
+  }
+}
+
+pub spec fn Options.is_complete(self) -> Bool { @has_all_limits() and @names_pairs_once() }
+
+// Whether each speed is for a pair that exists, and that has no other speed.
+spec fn Options.names_pairs_once(self) -> Bool {
+  every at, speed in @turns {
+    speed.pair <= @pairs.value and every earlier in @turns[..at] { earlier.pair != speed.pair }
   }
 }
 
 // Whether each limit was given once, or once for each pair.
-pub spec fn Options.is_complete(self) -> Bool {
+spec fn Options.has_all_limits(self) -> Bool {
   [@wheels.size, @pinions.size, @module.size, @distance.size].all(
     times => times == 1 or times == @pairs.value
   )
@@ -92,6 +114,7 @@ pub spec fn Options.is_complete(self) -> Bool {
 pub spec fn Options.asks_for(self, request: Request) -> Bool {
   request.beats_per_hour == @beats
     and request.escape_teeth == @escape.value
+    and request.speeds == @turns
     and request.pairs.size == @pairs.value
     and every at, limits in request.pairs {
       given_for(at, @wheels) == limits.wheels
@@ -109,9 +132,10 @@ pub fn Options.request(self) -> Request {
   claim succeeds == @is_complete()
   claim if succeeds { @asks_for(result) }
 
+  @check_turns()
   var pairs = List<Limits>()
   for at in 0..@pairs.value {
-    invariant at == 0 or @is_complete()
+    invariant at == 0 or @has_all_limits()
 
     pairs.push(Limits {
       wheels: @for_pair(at, "--wheels", @wheels),
@@ -121,16 +145,25 @@ pub fn Options.request(self) -> Request {
     })
   }
 
-  Request { beats_per_hour: @beats, escape_teeth: @escape.value, pairs }
+  Request { beats_per_hour: @beats, escape_teeth: @escape.value, pairs, speeds: @turns }
+}
+
+fn Options.check_turns(self) {
+  claim succeeds == @names_pairs_once()
+
+  for at, speed in @turns {
+    if speed.pair > @pairs.value { fail Mistake.no_such_pair(speed.pair, @pairs.value) }
+    if @turns[..at].any(earlier => earlier.pair == speed.pair) {
+      fail Mistake.pair_named_twice(speed.pair)
+    }
+  }
 }
 
 fn Options.for_pair<T: Copy>(self, at: Int, option: Literal, values: [T]) -> T {
   require 0 <= at < @pairs.value
 
   if values.size == 1 { return values[0] }
-  if values.size != @pairs.value {
-    fail Miscounted { option, times: values.size, pairs: @pairs.value }
-  }
+  if values.size != @pairs.value { fail Mistake.miscounted(option, values.size, @pairs.value) }
 
   values[at]
 }

@@ -61,3 +61,35 @@ test "a count of teeth or pairs is plain digits" {
   expect refusal("{option} {count}", "{option}={bad}")
     == "{option} must be a whole number such as 3 or 15"
 }
+
+test "speeds may be given for several pairs, in any order" {
+  expect request_of("{valid} --turns 2:60 --turns 01:15/2").speeds == [
+    Speed { pair: 2, turns_per_hour: number("60") },
+    Speed { pair: 1, turns_per_hour: number("15/2") },
+  ]
+}
+
+test "a malformed speed is refused" {
+  bad = each(
+    "",
+    "2",
+    "2:",
+    ":60",
+    "0:60",
+    "+2:60",
+    "2.0:60",
+    "2:0",
+    "2:0/3",
+    "2:-6",
+    "2:1/0",
+    "2:6:0",
+  )
+  expect refusal("--pairs 2", "--pairs 2 --turns={bad}")
+    == "--turns must be a pair from 1 up, a colon and a rate above 0, such as 2:60"
+}
+
+test "a speed for a pair that's missing, or has one already, is refused" {
+  expect refusal("--pairs 2", "--pairs 2 --turns 3:60") == "--turns names pair 3, but --pairs is 2"
+  expect refusal("--pairs 2", "--pairs 2 --turns 1:8 --turns 2:60 --turns {each("1:8", "01:9")}")
+    == "--turns names pair 1 twice"
+}

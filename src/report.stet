@@ -94,8 +94,11 @@ fn add_pair(edit line: Line, wheel: Str, pinion: Str, distance: Str) {
 
 // Says why there's no train. A pair that nothing fits is likely a slip, so it's pointed out.
 pub fn why_no_train(request: Request) -> Text {
-  at = request.pairs.find_where(limits => limits.choices().is_empty())
-    else return "no train within these limits gives {request.beats_per_hour} beats per hour"
+  at = request.pairs.find_where(limits => limits.choices().is_empty()) else {
+    speeds = if request.speeds.is_empty() { "" } else { " with the speeds that --turns fixes" }
+    return "no train within these limits gives {request.beats_per_hour} beats per hour{speeds}"
+  }
+
   limits = request.pairs[at]
   smallest = limits.pinions.min() else panic("the command line gives each pair a pinion")
   largest = limits.pinions.max() else panic("the command line gives each pair a pinion")

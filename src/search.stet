@@ -5,12 +5,14 @@
 // every train that starts with them is too fast, or every one is too slow. It doesn't start
 // at all if the gears can't supply the factors of the rate.
 import big { Integer }
-import ./factoring { Factorings }
+import ./factoring { Factorings, Mark, meets_from }
+import ./fraction
 import ./pair { Choice, has_rising_pinions }
 import ./reach
+import ./speed { Speed }
 import ./supply
-import ./teeth { Span, Teeth, comes_before, fits_from, product, product_from }
-import ./train { Request, Train }
+import ./teeth { Span, Teeth, comes_before, fits_from, product_from }
+import ./train { Request, Train, wheel_product }
 
 // `plans` is a stack of what's still to be tried, and `batch` is the plan that's being factored.
 pub type Search { menu: Menu, plans: List<Plan>, batch: Batch? = none }
@@ -165,7 +167,7 @@ fn Menu.could_reach_rate(self, plan: Plan) -> Bool {
   reach.is_between_extremes(@request, wheels, pinions)
 }
 
-// Returns none if the product of the wheels wouldn't be a whole number.
+// Returns none if a product of wheels wouldn't be a whole number.
 fn batch_for(plan: Plan, request: Request) -> Batch? {
   require plan.chosen.size == request.pairs.size
   claim if result is some(batch) { batch.pinions == plan.pinions() }
@@ -174,38 +176,41 @@ fn batch_for(plan: Plan, request: Request) -> Batch? {
   }
 
   pinions = plan.chosen.map(choice => choice.pinion)
-  total = try wheel_product(request, pinions)
-  Batch { pinions, wheels: Factorings(total, plan.chosen.map(choice => choice.wheels), []) }
+  total = try wheel_product(request.gear_ratio(), pinions)
+  marks = try marks_for(request.speeds, pinions, total)
+  Batch { pinions, wheels: Factorings(total, plan.chosen.map(choice => choice.wheels), marks) }
 }
 
-// Returns what the wheels have to multiply to, or none if that isn't a whole number.
-fn wheel_product(request: Request, pinions: [Teeth]) -> Integer? {
+// Returns what the wheels past each fixed speed have to multiply to, or none if one of those
+// products wouldn't be a whole number.
+fn marks_for(speeds: [Speed], pinions: [Teeth], total: Integer) -> List<Mark>? {
+  proved require every speed in speeds { speed.pair <= pinions.size }
+  claim if result is some(marks) {
+    every mark in marks { mark.at <= pinions.size and mark.rest.value() >= 1 }
+  }
+
   claim every train: Train {
-    if train.pinions == pinions {
-      request.is_rate_of(train)
-        == (result is some(total) and product_from(train.wheels, 0) == total.value())
+    if train.pinions == pinions
+        and train.wheels.size == pinions.size
+        and product_from(train.wheels, 0) == total.value() {
+      train.has_speeds(speeds) == (result is some(marks) and meets_from(train.wheels, marks, 0))
     }
   }
 
-  ratio = request.gear_ratio()
-  above = ratio.numerator.mul(product(pinions))
-  division = above.div_rem_floor(ratio.denominator) else panic("a denominator is never 0")
-
-  // A whole product that hits the rate is the quotient, and leaves no remainder.
-  prove every train: Train {
-    if train.pinions == pinions and request.is_rate_of(train) {
-      division.remainder.value() == 0 and division.quotient.value() == product_from(train.wheels, 0)
-    }
-  } by {
-    spec divisor = ratio.denominator.value()
-    division_is_unique(above.value(), divisor, product_from(train.wheels, 0), 0)
+  var marks = List<Mark>()
+  for speed in speeds {
+    first_wheels = try wheel_product(speed.turns_per_hour, pinions[..speed.pair])
+    rest = try fraction.whole_quotient(total, first_wheels)
+    if rest.is_zero() { return none }
+    marks.push(Mark { at: speed.pair, rest })
   }
 
-  if division.remainder.is_zero() { division.quotient } else { none }
+  marks
 }
 
 spec fn Plan.leads_to(self, train: Train, request: Request) -> Bool {
   request.is_rate_of(train)
+    and train.has_speeds(request.speeds)
     and train.wheels.size == request.pairs.size
     and train.pinions.size == request.pairs.size
     and every i, limits in request.pairs {

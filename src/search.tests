@@ -1,9 +1,10 @@
 import ./helpers { limits, number, span }
-import ./model { Drawn, Few, PairCount, tenths }
+import ./model { Drawn, Few, Fixing, PairCount, tenths }
 import ./pair { Limits }
 
-fn trains(beats: Str, escape_teeth: Teeth, pairs: [Limits]) -> List<Train> {
-  Search(Request { beats_per_hour: number(beats), escape_teeth, pairs: copy pairs }).list()
+fn trains(beats: Str, escape_teeth: Teeth, pairs: [Limits], turns: Str = "") -> List<Train> {
+  speeds = turns.words().map(word => Speed.read(word) else panic("not a speed: {word}"))
+  Search(Request { beats_per_hour: number(beats), escape_teeth, pairs: copy pairs, speeds }).list()
 }
 
 test "finds the classic train for 18,000 beats" {
@@ -103,4 +104,26 @@ test "agrees with trying every train" (drawn: [Drawn; 3], count: PairCount, esca
   (above, below) = model.sample_rate(pairs, escape_teeth)
   expect trains("{above}/{below}", escape_teeth, pairs.map(pair => limits_of(pair)))
     == model.trains_with_rate(above, below, escape_teeth, pairs)
+}
+
+test "with fixed speeds, agrees with trying every train" (drawn: [Drawn; 3], count: PairCount) {
+  pairs = drawn[..count]
+  (above, below) = model.sample_rate(pairs, 1)
+  with_rate = model.trains_with_rate(above, below, 1, pairs)
+  for first in Fixing.all {
+    for second in Fixing.all {
+      for third in Fixing.all {
+        speeds = model.fixed_speeds(pairs, [first, second, third])
+        turns = speeds.map(speed => "{speed.pair}:{speed.above}/{speed.below}").join(" ")
+        expect trains("{above}/{below}", 1, pairs.map(pair => limits_of(pair)), turns)
+          == with_rate.filter(train => model.turns_at(train, speeds))
+      }
+    }
+  }
+}
+
+test "a speed that misses by a hair has no train" {
+  pairs = List.filled(2, limits(span(60, 60), [7], "1", "0", "99"))
+  expect trains("108000/49", 15, pairs, "1:60/7 2:3600/49").size == 1
+  expect trains("108000/49", 15, pairs, "1:8.571428571428571428571428571428") == []
 }

@@ -1,10 +1,17 @@
 // What a watchmaker asks for, and what counts as an answer.
+import big { Integer }
 import ./fraction { Fraction }
 import ./pair { Limits }
+import ./speed { Speed }
 import ./teeth { Teeth, comes_before, product_from }
 
 // The pairs are in order, from the wheel that turns once an hour to the escape wheel's pinion.
-pub data Request { beats_per_hour: Fraction, escape_teeth: Teeth, pairs: List<Limits> }
+pub data Request {
+  beats_per_hour: Fraction,
+  escape_teeth: Teeth,
+  pairs: List<Limits>,
+  speeds: List<Speed> = [],  // in any order
+} where every speed in speeds { speed.pair <= pairs.size }
 
 // `wheels[i]` drives `pinions[i]`.
 pub data Train { wheels: List<Teeth>, pinions: List<Teeth> }
@@ -23,9 +30,20 @@ pub spec fn is_in_order(trains: [Train]) -> Bool {
 
 pub spec fn Request.is_met_by(self, train: Train) -> Bool {
   @is_rate_of(train)
+    and train.has_speeds(@speeds)
     and train.wheels.size == @pairs.size
     and train.pinions.size == @pairs.size
     and every i, limits in @pairs { limits.allows(train.wheels[i], train.pinions[i]) }
+}
+
+pub spec fn Train.has_speeds(self, speeds: [Speed]) -> Bool {
+  every speed in speeds { @has_ratio(0, speed.pair, speed.turns_per_hour) }
+}
+
+// Whether the product of wheel / pinion, from position `start` up to `end`, is exactly this ratio.
+pub spec fn Train.has_ratio(self, start: Int, end: Int, ratio: Fraction) -> Bool {
+  0 <= start <= end <= min(@wheels.size, @pinions.size)
+    and is_ratio(@wheels[start..end], @pinions[start..end], ratio)
 }
 
 // Whether the list has each train that meets the request once, has no other, and is in order.
@@ -43,11 +61,24 @@ pub spec fn Request.is_rate_of(self, train: Train) -> Bool {
 // Returns how many times an hour the escape wheel has to turn.
 pub fn Request.gear_ratio(self) -> Fraction {
   claim every train: Train {
-    @is_rate_of(train)
-      == (product_from(train.wheels, 0) * result.denominator.value()
-        == result.numerator.value() * product_from(train.pinions, 0))
+    @is_rate_of(train) == is_ratio(train.wheels, train.pinions, result)
   }
 
   below = @beats_per_hour.denominator.mul_int(@escape_teeth).mul_int(2)
   Fraction(@beats_per_hour.numerator, below)
+}
+
+pub spec fn is_ratio(wheels: [Teeth], pinions: [Teeth], ratio: Fraction) -> Bool {
+  product_from(wheels, 0) * ratio.denominator.value()
+    == ratio.numerator.value() * product_from(pinions, 0)
+}
+
+// Returns what the wheels have to multiply to, or none if that isn't a whole number.
+pub fn wheel_product(ratio: Fraction, pinions: [Teeth]) -> Integer? {
+  claim every wheels: List<Teeth> {
+    is_ratio(wheels, pinions, ratio)
+      == (result is some(total) and product_from(wheels, 0) == total.value())
+  }
+
+  fraction.whole_quotient(ratio.numerator.mul(teeth.product(pinions)), ratio.denominator)
 }
