@@ -37,6 +37,14 @@ pub fn Fraction.is_at_most(self, other: Fraction) -> Bool {
   @numerator.mul(other.denominator).compare(other.numerator.mul(@denominator)) <= 0
 }
 
+pub fn Fraction.over(self, divisor: Fraction) -> Fraction {
+  proved require not divisor.is_zero()
+  claim result.numerator.value() == @numerator.value() * divisor.denominator.value()
+  claim result.denominator.value() == @denominator.value() * divisor.numerator.value()
+
+  Fraction(@numerator.mul(divisor.denominator), @denominator.mul(divisor.numerator))
+}
+
 // Returns none if there's a remainder.
 pub fn whole_quotient(above: Integer, below: Integer) -> Integer? {
   proved require below.value() > 0

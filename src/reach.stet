@@ -3,7 +3,7 @@ import big { Integer }
 import ./fraction { Fraction }
 import ./pair { Choice }
 import ./teeth { Span, Teeth, fits_from, least_from, most_from }
-import ./train { Request, Train }
+import ./train { Train, is_ratio }
 
 pub data Bounds { wheels: Span, pinions: Span }
 
@@ -30,9 +30,9 @@ fn only(count: Teeth) -> Span { Span { low: count, high: count } }
 fn around(a: Span, b: Span) -> Span { Span { low: min(a.low, b.low), high: max(a.high, b.high) } }
 
 // Returns false if even the slowest train with these counts is too fast, or the fastest too slow.
-pub fn is_between_extremes(request: Request, wheels: [Span], pinions: [Span]) -> Bool {
+pub fn is_between_extremes(ratio: Fraction, wheels: [Span], pinions: [Span]) -> Bool {
   claim every train: Train {
-    if request.is_rate_of(train)
+    if is_ratio(train.wheels, train.pinions, ratio)
         and fits_from(train.wheels, wheels, 0)
         and fits_from(train.pinions, pinions, 0) {
       result
@@ -42,7 +42,6 @@ pub fn is_between_extremes(request: Request, wheels: [Span], pinions: [Span]) ->
     teeth.product_is_within_extremes(train.pinions, pinions, 0)
   }
 
-  ratio = request.gear_ratio()
   (least_wheels, most_wheels) = extreme_products(wheels)
   (least_pinions, most_pinions) = extreme_products(pinions)
   slowest = Fraction(least_wheels, most_pinions)

@@ -2,21 +2,20 @@
 //
 // It chooses the pinions first. They fix the product of the wheels, which has to be a whole number,
 // and the wheels are then found by factoring that. It gives up on the first few pinions as soon as
-// every train that starts with them is too fast, or every one is too slow. It doesn't start
-// at all if the gears can't supply the factors of the rate.
+// their stage can't work with them, and doesn't start at all if some stage can't work.
 import big { Integer }
 import ./factoring { Factorings, Mark, meets_from }
 import ./fraction
 import ./pair { Choice, has_rising_pinions }
-import ./reach
 import ./speed { Speed }
-import ./supply
-import ./teeth { Span, Teeth, comes_before, fits_from, product_from }
+import ./stage { Stage }
+import ./teeth { Teeth, comes_before, fits_from, product_from }
 import ./train { Request, Train, wheel_product }
 
 // `plans` is a stack of what's still to be tried, and `batch` is the plan that's being factored.
-pub type Search { menu: Menu, plans: List<Plan>, batch: Batch? = none }
+pub type Search { menu: Menu, stages: List<Stage>, plans: List<Plan>, batch: Batch? = none }
   claim every plan in @plans { plan.chosen.size <= @menu.choices.size }
+  claim every each in @stages { each.belongs_to(@menu.request, @menu.choices) }
   claim has_first_on_top(@plans)
   claim if @batch is some(batch) { is_before_all(batch.pinions, @plans) }
 
@@ -52,8 +51,9 @@ pub fn Search.new(request: Request) -> Search {
   claim every train: Train { result.pending(train) == Int(request.is_met_by(train)) }
 
   menu = Menu { request, choices: request.pairs.map(limits => limits.choices()) }
-  if not supply.has_factors_for(request, menu.choices) { return Search { menu, plans: [] } }
-  Search { menu, plans: [Plan { chosen: [] }] }
+  stages = stage.stages_of(request, menu.choices)
+  if not stage.could_all_work(stages) { return Search { menu, stages, plans: [] } }
+  Search { menu, stages, plans: [Plan { chosen: [] }] }
 }
 
 pub Search is Iterator {
@@ -83,6 +83,7 @@ pub Search is Iterator {
       }
 
       plan = try @plans.pop()
+      if not stage.could_start_with(@stages, plan.chosen) { continue }
       if plan.chosen.size < @menu.choices.size {
         @menu.split(plan, edit @plans)
       } else {
@@ -112,7 +113,6 @@ fn Menu.split(self, plan: Plan, edit plans: List<Plan>) {
 
   claim @work_in(plans) < @work_in(old plans) + @tree_size(plan.chosen.size)
 
-  if not @could_reach_rate(plan) { return }
   at = plan.chosen.size
   choices = @choices[at]
   for index, choice in reverse choices {
@@ -140,31 +140,6 @@ fn Menu.split(self, plan: Plan, edit plans: List<Plan>) {
 
     plans.push(Plan { chosen: plan.chosen + [choice] })
   }
-}
-
-fn Menu.could_reach_rate(self, plan: Plan) -> Bool {
-  claim every train: Train {
-    if plan.leads_to(train, @request) { result }
-  }
-
-  var wheels = List<Span>(), pinions = List<Span>()
-  for at, choices in @choices {
-    invariant wheels.size == at and pinions.size == at
-    invariant every train: Train {
-      if plan.leads_to(train, @request) {
-        every i in 0..at {
-          wheels[i].has(train.wheels[i]) and pinions[i].has(train.pinions[i])
-        }
-      }
-    }
-
-    open = if at < plan.chosen.size { plan.chosen[at..=at] } else { choices[..] }
-    bounds = reach.bounds_of(open) else return false
-    wheels.push(bounds.wheels)
-    pinions.push(bounds.pinions)
-  }
-
-  reach.is_between_extremes(@request, wheels, pinions)
 }
 
 // Returns none if a product of wheels wouldn't be a whole number.
@@ -209,17 +184,13 @@ fn marks_for(speeds: [Speed], pinions: [Teeth], total: Integer) -> List<Mark>? {
 }
 
 spec fn Plan.leads_to(self, train: Train, request: Request) -> Bool {
-  request.is_rate_of(train)
-    and train.has_speeds(request.speeds)
-    and train.wheels.size == request.pairs.size
-    and train.pinions.size == request.pairs.size
-    and every i, limits in request.pairs {
-      if i < @chosen.size {
-        @chosen[i].offers(train.wheels[i], train.pinions[i])
-      } else {
-        limits.allows(train.wheels[i], train.pinions[i])
-      }
+  request.is_timed_by(train) and every i, limits in request.pairs {
+    if i < @chosen.size {
+      @chosen[i].offers(train.wheels[i], train.pinions[i])
+    } else {
+      limits.allows(train.wheels[i], train.pinions[i])
     }
+  }
 }
 
 spec fn pending_in(batch: Batch?, train: Train) -> Int {

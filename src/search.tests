@@ -127,3 +127,36 @@ test "a speed that misses by a hair has no train" {
   expect trains("108000/49", 15, pairs, "1:60/7 2:3600/49").size == 1
   expect trains("108000/49", 15, pairs, "1:8.571428571428571428571428571428") == []
 }
+
+fn wide_pairs(count: Size) -> List<Limits> {
+  pinions: List<Teeth> = [6, 7, 8, 9, 10, 11, 12, 13, 14, 15, 16]
+  List.filled(count, limits(span(40, 150), pinions, "0.1", "2", "9"))
+}
+
+// Each of the next three tests has 11^20 sets of pinions, so it too ends only if the search rules
+// them out in bulk. Without the speeds, this rate has countless trains.
+const wide_rate = "3000000000000000000000"
+
+test "a speed that contradicts the rate, or that its gears can't make, is settled at once" {
+  turns = each(
+    "20:100000000000000000001",  // contradicts the rate
+    "19:10000000000000000000 20:99999999999999999999",
+    "10:15100000000",          // needs a wheel of 151
+    "10:170000000000/13",      // needs a later pinion of 17
+    "19:1000000000000000000",  // is too slow for the last pair to make up
+  )
+  expect trains(wide_rate, 15, wide_pairs(20), turns) == []
+}
+
+// Only 143 driving 9 gives a ratio of 143/9.
+test "speeds that leave one train find it quickly" {
+  (above, below) = (Integer.from_int(143), Integer.from_int(9))
+  speeds = List.filled_by(19, at => "{at + 1}:{above.pow(at + 1)}/{below.pow(at + 1)}")
+  expect trains("{above.pow(20).mul_int(30)}/{below.pow(20)}", 15, wide_pairs(20), speeds.join(" "))
+    == [Train { wheels: List.filled(20, 143), pinions: List.filled(20, 9) }]
+}
+
+// 149 and 2 are both wheels' factors, and 298/15 is within reach, but no one wheel has both.
+test "a last stage that has no train is found out before the others are searched" {
+  expect trains("{298 * 2}{"0".repeat(19)}", 15, wide_pairs(20), "19:1{"0".repeat(19)}") == []
+}

@@ -1,12 +1,13 @@
-// A quick test that rules out a whole request, by the factors of its gear ratio.
+// A quick test that rules out a whole stage, by the factors of its gear ratio.
 //
 // The wheels have to supply the factors above the ratio's line, and the pinions those below it. One
 // gear supplies no more than the least common multiple of all the counts that it could have.
 import big { Integer }
+import ./fraction { Fraction }
 import ./pair { Choice }
 import ./reach
 import ./teeth { Teeth, product_from }
-import ./train { Request, Train }
+import ./train { Train, is_ratio }
 
 // A wider range of wheels is left to the search, since its common multiple is slow to work out.
 const widest_range = 10_000
@@ -18,13 +19,13 @@ pub spec fn is_on_offer(train: Train, menu: [List<Choice>]) -> Bool {
   }
 }
 
-// Returns false if the rate needs a factor more often than the wheels, or the pinions, can have it.
-pub fn has_factors_for(request: Request, menu: [List<Choice>]) -> Bool {
+// Returns false if the ratio needs a factor more often than the wheels, or the pinions, can have
+// it.
+pub fn has_factors_for(ratio: Fraction, menu: [List<Choice>]) -> Bool {
   claim every train: Train {
-    if request.is_rate_of(train) and is_on_offer(train, menu) { result }
+    if is_ratio(train.wheels, train.pinions, ratio) and is_on_offer(train, menu) { result }
   }
 
-  ratio = request.gear_ratio()
   (above, below) = (ratio.numerator, ratio.denominator)
   pinions = menu.map(choices => choices.map(choice => choice.pinion))
   if not could_balance(pinions, above, below) { return false }

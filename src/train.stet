@@ -29,11 +29,16 @@ pub spec fn is_in_order(trains: [Train]) -> Bool {
 }
 
 pub spec fn Request.is_met_by(self, train: Train) -> Bool {
+  @is_timed_by(train)
+    and every i, limits in @pairs { limits.allows(train.wheels[i], train.pinions[i]) }
+}
+
+// Whether the train has the right number of pairs, the beat rate and each fixed speed.
+pub spec fn Request.is_timed_by(self, train: Train) -> Bool {
   @is_rate_of(train)
     and train.has_speeds(@speeds)
     and train.wheels.size == @pairs.size
     and train.pinions.size == @pairs.size
-    and every i, limits in @pairs { limits.allows(train.wheels[i], train.pinions[i]) }
 }
 
 pub spec fn Train.has_speeds(self, speeds: [Speed]) -> Bool {

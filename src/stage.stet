@@ -1,0 +1,129 @@
+// Rules out trains in bulk, a stage at a time.
+//
+// The fixed speeds cut a train into stages. Each is a run of pairs with a known speed at both ends,
+// so it has a gear ratio of its own, and whether it works doesn't depend on the other stages. With
+// no fixed speed, the whole train is one stage.
+import big { Integer }
+import ./factoring { Factorings }
+import ./fraction { Fraction }
+import ./pair { Choice }
+import ./reach
+import ./supply
+import ./teeth { Span }
+import ./train { Request, Train, is_ratio, wheel_product }
+
+// `start` is the position of the stage's first pair, and `menu` has the choices for each of its
+// pairs.
+pub type Stage { start: Size, ratio: Fraction, menu: List<List<Choice>> }
+
+// Whether the stage has these pairs' choices, and every train with the right speeds has its ratio.
+pub spec fn Stage.belongs_to(self, request: Request, menu: [List<Choice>]) -> Bool {
+  @start + @menu.size <= menu.size
+    and @menu == menu[@start..@start + @menu.size]
+    and every train: Train {
+      if request.is_timed_by(train) { train.has_ratio(@start, @start + @menu.size, @ratio) }
+    }
+}
+
+// Whether each of the train's first few pairs is the one chosen, and each other is on the menu.
+pub spec fn follows(train: Train, chosen: [Choice], menu: [List<Choice>]) -> Bool {
+  train.wheels.size == menu.size and train.pinions.size == menu.size and every i, choices in menu {
+    if i < chosen.size {
+      chosen[i].offers(train.wheels[i], train.pinions[i])
+    } else {
+      any choice in choices { choice.offers(train.wheels[i], train.pinions[i]) }
+    }
+  }
+}
+
+// Returns the stages in order. If the last pair's speed is fixed, the last stage has no pairs, and
+// works only if that speed agrees with the beat rate.
+pub fn stages_of(request: Request, menu: [List<Choice>]) -> List<Stage> {
+  proved require menu.size == request.pairs.size
+  claim every stage in result { stage.belongs_to(request, menu) }
+
+  var stages = List<Stage>(), start: Size = 0
+  var entering = Fraction(Integer.from_int(1), Integer.from_int(1))
+  for speed in request.speeds.sorted_by(each => each.pair) {
+    ratio = speed.turns_per_hour.over(entering)
+    stages.push(Stage { start, ratio, menu: copy menu[start..speed.pair] })
+    start = speed.pair
+    entering = speed.turns_per_hour
+  }
+
+  stages.push(Stage { start, ratio: request.gear_ratio().over(entering), menu: copy menu[start..] })
+  stages
+}
+
+// Returns false if some stage can't work. The quickest tests come first.
+pub fn could_all_work(stages: [Stage]) -> Bool {
+  for stage in stages {
+    if not stage.could_reach_ratio([]) { return false }
+    if not supply.has_factors_for(stage.ratio, stage.menu) { return false }
+  }
+
+  stages.size == 1 or stages.sorted_by(stage => stage.menu.size).all(stage => stage.works_with([]))
+}
+
+// Returns false if the stage that the last of these choices is in can't work with them.
+pub fn could_start_with(stages: [Stage], chosen: [Choice]) -> Bool {
+  stage = stages.first_where(each => each.start <= chosen.size <= each.start + each.menu.size)
+    else return true
+  own = chosen[stage.start..]
+
+  // The search goes through the first stage just once, so looking ahead in it would save nothing.
+  if stage.start == 0 and own.size < stage.menu.size { return stage.could_reach_ratio(own) }
+  stages.size == 1 or stage.works_with(own)
+}
+
+// Whether these are the wheels and pinions of just this stage, work, and start with these choices.
+spec fn Stage.is_met_by(self, part: Train, chosen: [Choice]) -> Bool {
+  is_ratio(part.wheels, part.pinions, @ratio) and follows(part, chosen, @menu)
+}
+
+// Looks for one way to finish the stage, after these choices for its first few pairs.
+fn Stage.works_with(self, chosen: [Choice]) -> Bool {
+  proved require chosen.size <= @menu.size
+  decreases @menu.size - chosen.size
+  claim every part: Train {
+    if @is_met_by(part, chosen) { result }
+  }
+
+  if chosen.size < @menu.size {
+    if not @could_reach_ratio(chosen) { return false }
+    for choice in @menu[chosen.size] {
+      if @works_with(chosen + [choice]) { return true }
+    }
+
+    return false
+  }
+
+  total = wheel_product(@ratio, chosen.map(choice => choice.pinion)) else return false
+  var wheels = Factorings(total, chosen.map(choice => choice.wheels), [])
+  wheels.next() is not none
+}
+
+fn Stage.could_reach_ratio(self, chosen: [Choice]) -> Bool {
+  claim every part: Train {
+    if @is_met_by(part, chosen) { result }
+  }
+
+  var wheels = List<Span>(), pinions = List<Span>()
+  for at, choices in @menu {
+    invariant wheels.size == at and pinions.size == at
+    invariant every part: Train {
+      if @is_met_by(part, chosen) {
+        every i in 0..at {
+          wheels[i].has(part.wheels[i]) and pinions[i].has(part.pinions[i])
+        }
+      }
+    }
+
+    open = if at < chosen.size { chosen[at..=at] } else { choices[..] }
+    bounds = reach.bounds_of(open) else return false
+    wheels.push(bounds.wheels)
+    pinions.push(bounds.pinions)
+  }
+
+  reach.is_between_extremes(@ratio, wheels, pinions)
+}
