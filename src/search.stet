@@ -83,7 +83,7 @@ pub Search is Iterator {
       }
 
       plan = try @plans.pop()
-      if not stage.could_start_with(@stages, plan.chosen) { continue }
+      if not stage.could_start_with(edit @stages, plan.chosen) { continue }
       if plan.chosen.size < @menu.choices.size {
         @menu.split(plan, edit @plans)
       } else {

@@ -12,9 +12,23 @@ import ./supply
 import ./teeth { Span }
 import ./train { Request, Train, is_ratio, wheel_product }
 
+// This keeps memory from growing with the trains. A stage that needs more has many trains of its
+// own.
+const most_verdicts = 50_000
+
 // `start` is the position of the stage's first pair, and `menu` has the choices for each of its
 // pairs.
-pub type Stage { start: Size, ratio: Fraction, menu: List<List<Choice>> }
+pub type Stage {
+  start: Size,
+  ratio: Fraction,
+  menu: List<List<Choice>>,
+  verdicts: Map<List<Choice>, Bool> = Map(),  // what `works_with` has answered
+}
+  claim every chosen, works in @verdicts {
+    works or every part: Train {
+      not (is_ratio(part.wheels, part.pinions, @ratio) and follows(part, chosen, @menu))
+    }
+  }
 
 // Whether the stage has these pairs' choices, and every train with the right speeds has its ratio.
 pub spec fn Stage.belongs_to(self, request: Request, menu: [List<Choice>]) -> Bool {
@@ -66,14 +80,33 @@ pub fn could_all_work(stages: [Stage]) -> Bool {
 }
 
 // Returns false if the stage that the last of these choices is in can't work with them.
-pub fn could_start_with(stages: [Stage], chosen: [Choice]) -> Bool {
-  stage = stages.first_where(each => each.start <= chosen.size <= each.start + each.menu.size)
+pub fn could_start_with(edit stages: [Stage], chosen: [Choice]) -> Bool {
+  is_alone = stages.size == 1
+  edit stage = stages.first_where(each => each.start <= chosen.size <= each.start + each.menu.size)
     else return true
   own = chosen[stage.start..]
+  if stage.start > 0 { return stage.recall(copy own) }
 
   // The search goes through the first stage just once, so looking ahead in it would save nothing.
-  if stage.start == 0 and own.size < stage.menu.size { return stage.could_reach_ratio(own) }
-  stages.size == 1 or stage.works_with(own)
+  if own.size < stage.menu.size {
+    stage.could_reach_ratio(own)
+  } else {
+    is_alone or stage.works_with(own)
+  }
+}
+
+// The search comes back to a later stage for each set of pinions before it, with the same
+// questions.
+fn Stage.recall(edit self, take chosen: List<Choice>) -> Bool {
+  proved require chosen.size <= @menu.size
+  claim every part: Train {
+    if @is_met_by(part, old chosen) { result }
+  }
+
+  if @verdicts.get(chosen) is some(known) { return known }
+  works = @works_with(chosen)
+  if @verdicts.size < most_verdicts { @verdicts[chosen] = works }
+  works
 }
 
 // Whether these are the wheels and pinions of just this stage, work, and start with these choices.
