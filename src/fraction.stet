@@ -14,6 +14,17 @@ pub fn Fraction.new(take numerator: Integer, take denominator: Integer) -> Fract
   Fraction { numerator, denominator }
 }
 
+pub fn whole(number: Int) -> Fraction {
+  proved require number >= 0
+  claim result.ratio() == Ratio { above: number, below: 1 }
+
+  Fraction(Integer.from_int(number), Integer.from_int(1))
+}
+
+pub spec fn Fraction.ratio(self) -> Ratio {
+  Ratio { above: @numerator.value(), below: @denominator.value() }
+}
+
 pub spec fn Fraction.equals(self, ratio: Ratio) -> Bool {
   ratio.below > 0 and @numerator.value() * ratio.below == ratio.above * @denominator.value()
 }
@@ -35,6 +46,16 @@ pub fn Fraction.is_at_most(self, other: Fraction) -> Bool {
       <= other.numerator.value() * @denominator.value())
 
   @numerator.mul(other.denominator).compare(other.numerator.mul(@denominator)) <= 0
+}
+
+pub fn Fraction.plus(self, other: Fraction) -> Fraction {
+  claim result.numerator.value()
+    == @numerator.value() * other.denominator.value()
+      + other.numerator.value() * @denominator.value()
+  claim result.denominator.value() == @denominator.value() * other.denominator.value()
+
+  above = @numerator.mul(other.denominator).add(other.numerator.mul(@denominator))
+  Fraction(above, @denominator.mul(other.denominator))
 }
 
 pub fn Fraction.over(self, divisor: Fraction) -> Fraction {

@@ -3,7 +3,6 @@
 // The fixed speeds cut a train into stages. Each is a run of pairs with a known speed at both ends,
 // so it has a gear ratio of its own, and whether it works doesn't depend on the other stages. With
 // no fixed speed, the whole train is one stage.
-import big { Integer }
 import ./factoring { Factorings }
 import ./fraction { Fraction }
 import ./pair { Choice }
@@ -57,7 +56,7 @@ pub fn stages_of(request: Request, menu: [List<Choice>]) -> List<Stage> {
   claim every stage in result { stage.belongs_to(request, menu) }
 
   var stages = List<Stage>(), start: Size = 0
-  var entering = Fraction(Integer.from_int(1), Integer.from_int(1))
+  var entering = fraction.whole(1)
   for speed in request.speeds.sorted_by(each => each.pair) {
     ratio = speed.turns_per_hour.over(entering)
     stages.push(Stage { start, ratio, menu: copy menu[start..speed.pair] })
