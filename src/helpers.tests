@@ -1,5 +1,6 @@
 // Short ways for tests to write their inputs.
 import ./fraction { Fraction }
+import ./model { Drawn, tenths }
 import ./pair { Distances, Limits }
 import ./teeth { Span, Teeth }
 
@@ -10,4 +11,15 @@ pub fn span(low: Teeth, high: Teeth) -> Span { Span { low, high } }
 pub fn limits(wheels: Span, pinions: [Teeth], module: Str, low: Str, high: Str) -> Limits {
   distances = Distances { low: number(low), high: number(high) }
   Limits { wheels, pinions: copy pinions, module: number(module), distances }
+}
+
+pub fn limits_of(pair: Drawn) -> Limits {
+  wheels = span(pair.fewest(), pair.most())
+  limits(
+    wheels,
+    pair.pinions(),
+    tenths(pair.module),
+    tenths(pair.nearest()),
+    tenths(pair.farthest()),
+  )
 }

@@ -87,3 +87,37 @@ pub fn turns_at(train: Train, speeds: [Fixed]) -> Bool {
       == speed.above * times(train.pinions[..speed.pair])
   })
 }
+
+// Returns a measure as a numerator and a denominator.
+pub fn measure_of(name: Str, pairs: [Drawn], train: Train) -> (Int, Int) {
+  // Every pinion divides 60, so these ratios are whole numbers of sixtieths.
+  ratios = List.filled_by(pairs.size, at => 60 * train.wheels[at] / train.pinions[at]).sorted()
+  twentieths =
+    List.filled_by(pairs.size, at => pairs[at].module * (train.wheels[at] + train.pinions[at]))
+  match name {
+    "pinion" => (train.pinions.sorted()[0], 1)
+    "spread" => (ratios[ratios.size - 1], ratios[0])
+    "size" => (twentieths.sum(), 20)
+    else => panic("not a measure: {name}")
+  }
+}
+
+// Sorts by the last measure first. Each sort is stable, so it leaves its ties as they were.
+pub fn ranked(trains: [Train], names: [Str], pairs: [Drawn]) -> List<Train> {
+  var sorted = copy trains
+  for name in reverse names {
+    sorted.sort_with((a, b) => {
+      (x, y) = (measure_of(name, pairs, a), measure_of(name, pairs, b))
+      if name == "pinion" { x.0 * y.1 > y.0 * x.1 } else { x.0 * y.1 < y.0 * x.1 }
+    })
+  }
+
+  sorted
+}
+
+pub const measure_lists: List<Text> = [
+  "pinion", "spread", "size",
+  "pinion,spread", "pinion,size", "spread,pinion", "spread,size", "size,pinion", "size,spread",
+  "pinion,spread,size", "pinion,size,spread", "spread,pinion,size", "spread,size,pinion",
+  "size,pinion,spread", "size,spread,pinion",
+]

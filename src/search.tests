@@ -1,5 +1,5 @@
-import ./helpers { limits, number, span }
-import ./model { Drawn, Few, Fixing, PairCount, tenths }
+import ./helpers { limits, limits_of, number, span }
+import ./model { Drawn, Few, Fixing, PairCount }
 import ./pair { Limits }
 
 fn trains(beats: Str, escape_teeth: Teeth, pairs: [Limits], turns: Str = "") -> List<Train> {
@@ -86,17 +86,6 @@ test "a prime that just one wheel has is found, however wide the range" {
   most = each(103, 10_060, 10_061, Int.max_value())
   pairs = [limits(span(60, most), [6], "1", "0", "{most}")]
   expect trains("515", 15, pairs) == [Train { wheels: [103], pinions: [6] }]
-}
-
-fn limits_of(pair: Drawn) -> Limits {
-  wheels = span(pair.fewest(), pair.most())
-  limits(
-    wheels,
-    pair.pinions(),
-    tenths(pair.module),
-    tenths(pair.nearest()),
-    tenths(pair.farthest()),
-  )
 }
 
 test "agrees with trying every train" (drawn: [Drawn; 3], count: PairCount, escape_teeth: Few) {
