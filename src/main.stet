@@ -5,8 +5,9 @@ must only panic explicitly
 import cli
 import io
 import system
-import ./listing { OutputLost, is_table, list_trains, printed_lines }
+import ./listing { OutputLost, is_table, list_best, list_trains, printed_lines }
 import ./options { Options }
+import ./ranking { Ranking }
 import ./report
 import ./train { Request, Train }
 
@@ -16,38 +17,50 @@ const lost_output_code: u8 = 101  // The runtime's own code for lost output.
 fn main() -> u8 {
   // A sound command is answered, once, for just what it asks, and the answer gives the exit code.
   claim cli.read.calls.size == 1
-  claim before answer(request) {
+  claim before answer(request, ranking) {
     answer never called
       and last cli.read<Options>(_, _, _, _, _) returned given
       and given.is_complete()
       and given.asks_for(request)
+      and given.ranks_by(ranking)
   }
 
   claim (answer called)
     == any cli.read<Options>(_, _, _, _, _) returned given { given.is_complete() }
-  claim every answer(_) returned code { result == code }
+  claim every answer(_, _) returned code { result == code }
 
   // A mistake in the command is refused, and is never passed off as "no train works".
   claim if answer never called { result == 2 }
 
   // Only the help and the table go to standard output.
-  claim never uses Stdout except [cli.read, cli.report, list_trains]
+  claim never uses Stdout except [cli.read, cli.report, list_trains, list_best]
 
   given = cli.read<Options>("geartrain", reject_repeats: true) catch e { return cli.report(e) }
-  request = given.request() catch e { return cli.report(cli.invalid("geartrain", e.text())) }
-  answer(request)
+  (request, ranking) = (given.request(), given.ranking()) catch e {
+    return cli.report(cli.invalid("geartrain", e.text()))
+  }
+
+  answer(request, ranking)
 }
 
 // Prints the trains, and returns the exit code.
-fn answer(request: Request) -> u8 {
+fn answer(request: Request, ranking: Ranking?) -> u8 {
   claim result == 0 or result == 1 or result == 101
 
-  // 0 means that there are trains, and that the table has them all.
-  claim if result == 0 {
+  // 0 means that there are trains, and that the table has them all, or all of the shortlist.
+  claim if result == 0 and ranking is none {
     any all: Trains {
       not all.list.is_empty()
         and request.is_answered_by(all.list)
-        and is_table(printed_lines(), request, all.list)
+        and is_table(printed_lines(), request, [], all.list)
+    }
+  }
+
+  claim if result == 0 and ranking is some(wanted) {
+    any best: Trains {
+      not best.list.is_empty()
+        and wanted.picks(best.list, request)
+        and is_table(printed_lines(), request, wanted.measures, best.list)
     }
   }
 
@@ -57,20 +70,29 @@ fn answer(request: Request) -> u8 {
   }
 
   // 101 means that the output was lost.
-  claim (result == 101) == (list_trains failed OutputLost)
+  claim (result == 101) == ((list_trains failed OutputLost) or (list_best failed OutputLost))
 
-  listed = list_trains(request) catch OutputLost(_) {
+  (rows, total) = {
+    if ranking is some(wanted) {
+      shortlist = list_best(request, wanted)
+      (shortlist.best.size, shortlist.total)
+    } else {
+      listed = list_trains(request)
+      (listed.count, listed.count)
+    }
+  } catch OutputLost(_) {
     return io.report(lost_output_code, "geartrain: the list is incomplete")
   }
 
-  if listed.count == 0 {
+  if rows == 0 {
     return io.report(
       no_train_code,
       "geartrain: {system.unquoted_line(report.why_no_train(request))}",
     )
   }
 
-  io.print_error(listed.count.with_noun("train"))
+  trains = total.with_noun("train")
+  io.print_error(if ranking is none { trains } else { "{rows.with_commas()} of {trains}" })
   0
 }
 

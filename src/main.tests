@@ -73,10 +73,76 @@ test "a speed that can't be met, or contradicts the beat rate, leaves no train" 
   message = "geartrain: no train within these limits gives 18000 beats per hour"
     + " with the speeds that --turns fixes\n"
   with_tool(() => {
-    for speed in ["3:60", "1:1000", "2:103"] {
+    for speed in ["3:60", "3:60 --best 5", "1:1000", "2:103"] {
       expect run_command("{shop} --turns {speed}")
         == CommandResult { exit_code: 1, stderr: message }
     }
+  })
+}
+
+test "--best lists the best trains, with their measures" with scenarios {
+  arguments = "--beats 28800 --escape 20 --pairs 3 --wheels 60-100 --pinions 7,8,9,10,12"
+    + " --module 0.12 --distance 4-6.5 --turns 2:60 --best 5"
+  listing = """
+    wheel1  pinion1  distance1   wheel2  pinion2  distance2   wheel3  pinion3  distance3   pinion      spread      size
+    60      8        4.08        64      8        4.32        96      8        6.24        8           1.6         14.64
+    64      8        4.32        60      8        4.08        96      8        6.24        8           1.6         14.64
+    60      8        4.08        72      9        4.86        96      8        6.24        8           1.6         15.18
+    72      9        4.86        60      8        4.08        96      8        6.24        8           1.6         15.18
+    64      8        4.32        75      10       5.1         96      8        6.24        8           1.6         15.66
+
+    """
+  with_tool(() => {
+    expect run_command(arguments) == CommandResult { stdout: listing, stderr: "5 of 152 trains\n" }
+  })
+}
+
+test "--by chooses the measures and their order" with scenarios {
+  arguments = "--beats 18000 --escape 15 --pairs 3 --wheels 60-100 --pinions 6,7,8,10,12"
+    + " --module 0.15 --distance 5-8 --turns 2:60 --best 3 --by size,spread"
+  listing = """
+    wheel1  pinion1  distance1   wheel2  pinion2  distance2   wheel3  pinion3  distance3   size        spread
+    60      8        5.1         64      8        5.4         70      7        5.775       16.275      4/3
+    64      8        5.4         60      8        5.1         70      7        5.775       16.275      4/3
+    60      7        5.025       70      10       6           70      7        5.775       16.8        10/7
+
+    """
+  with_tool(() => {
+    expect run_command(arguments) == CommandResult { stdout: listing, stderr: "3 of 92 trains\n" }
+  })
+}
+
+test "--best lists every train if there are fewer" with scenarios {
+  arguments = "--beats 1800 --escape 15 --pairs 2 --wheels 60-80 --pinions 8,10 --module 25.4/120"
+    + " --distance 7-9.6 --by spread --best 100"
+  listing = """
+    wheel1  pinion1  distance1   wheel2  pinion2  distance2   spread
+    60      8        2159/300    64      8        7.62        16/15
+    64      8        7.62        60      8        2159/300    16/15
+    60      8        2159/300    80      10       9.525       16/15
+    64      8        7.62        75      10       2159/240    16/15
+    75      10       2159/240    64      8        7.62        16/15
+    80      10       9.525       60      8        2159/300    16/15
+    75      10       2159/240    80      10       9.525       16/15
+    80      10       9.525       75      10       2159/240    16/15
+    75      8        10541/1200  64      10       4699/600    1.46484375
+    64      10       4699/600    75      8        10541/1200  1.46484375
+    80      8        1397/150    60      10       889/120     5/3
+    60      10       889/120     80      8        1397/150    5/3
+
+    """
+  with_tool(() => {
+    expect run_command(arguments) == CommandResult { stdout: listing, stderr: "12 of 12 trains\n" }
+  })
+}
+
+test "a shortlist of the only train" with scenarios {
+  with_tool(() => {
+    expect run_command("--beats 1800/7 {one_pair} --best 9223372036854775807 --by size,spread")
+      == CommandResult {
+        stdout: "wheel1  pinion1  distance1   size        spread\n60      7        67/6        67/6        1\n",
+        stderr: "1 of 1 train\n",
+      }
   })
 }
 
@@ -88,6 +154,9 @@ fn expect_refusal(arguments: Str, message: Str) {
 test "exits with 2 for a mistake in the command" with scenarios {
   with_tool(() => {
     expect_refusal(one_pair, "--beats is needed")
+    expect_refusal("{shop} --by size", "--by needs --best")
+    expect_refusal("{shop} --best 5 --best 5", "--best was given twice")
+    expect_refusal("{shop} --best 5 --by size --by spread", "--by was given twice")
     expect_refusal("{shop} --turns 4:60", "--turns names pair 4, but --pairs is 3")
     expect_refusal("--beats 1 --beats 2 {one_pair}", "--beats was given twice")
     expect_refusal(

@@ -1,8 +1,10 @@
 // The command line, and the request that it stands for.
 import cli
 import ./fraction { Fraction }
+import ./measure { Measure }
 import ./notation { count_in, whole_in }
 import ./pair { Distances, Limits }
+import ./ranking { Ranking }
 import ./speed { Speed }
 import ./teeth { Span, Teeth, read_teeth }
 import ./train { Request }
@@ -15,6 +17,12 @@ import ./train { Request }
 //
 // --turns keeps only the trains in which that pair's pinion turns exactly RATE times an hour. Give
 // it once for each pair whose speed you want to fix.
+//
+// --best prints only the best trains, best first, once the search has ended. --by says what's best,
+// as one to three of these measures. The first decides, and each later one only breaks ties.
+// - pinion: the teeth of the smallest pinion. More is better.
+// - spread: the greatest wheel / pinion ratio divided by the least. Less is better.
+// - size: the sum of the center distances. Less is better.
 pub data Options {
   beats: Positive,            // beats per hour, such as 18000
   escape: Count,              // the escape wheel's teeth
@@ -24,6 +32,8 @@ pub data Options {
   module: List<Positive>,     // the tooth size, such as 0.15
   distance: List<Distances>,  // between centers, in the module's unit, such as 5.5-7
   turns: List<Speed>,         // a pinion's turns per hour, such as 2:60 for a seconds hand
+  best: Count?,               // print only the N best trains
+  measures: Measures?,        // what's best, for --best (default: pinion,spread,size)
 }
 
 pub Options is cli.Cli {
@@ -34,7 +44,9 @@ pub Options is cli.Cli {
   pinions as "--pinions LIST",
   module as "--module SIZE",
   distance as "--distance LOW-HIGH",
-  turns as "--turns PAIR:RATE"
+  turns as "--turns PAIR:RATE",
+  best as "--best N",
+  measures as "--by LIST"
 }
 
 pub type Count = Whole where it.value >= 1, "must be 1 or more"
@@ -77,11 +89,43 @@ pub Pinions is Shown, FromText {
   }
 }
 
+pub data Measures { list: List<Measure> }
+
+pub Measures is Shown, FromText {
+  misfit =
+    "must be one to three of pinion, spread and size, with commas between them and no repeats"
+
+  fn text(self) -> Text { @list.map(each => "{each.name}").join(",") }
+
+  fn read(text: Str) -> Measures? {
+    // Each name between the commas is read as written. An unknown or repeated one spoils the list.
+    spec parts = text.parts(',')
+    claim (result is not none) == every at, part in parts {
+      Measure.all.any(each => each.name.bytes == part) and not parts[..at].has(part)
+    }
+
+    claim if result is some(measures) {
+      measures.list.size == parts.size
+        and every i, part in parts { measures.list[i].name.bytes == part }
+    }
+
+    var list = List<Measure>()
+    for part in text.split(',') {
+      named = try Measure.from_name(part)
+      if list.has(named) { return none }
+      list.push(named)
+    }
+
+    Measures { list }
+  }
+}
+
 // Options that are each well formed, but don't go together.
 pub type Mistake =
   | miscounted(option: Literal, times: Int, pairs: Int)
   | no_such_pair(pair: Int, pairs: Int)
   | pair_named_twice(pair: Int)
+  | by_without_best
 
 pub Mistake is Shown {
   fn text(self) -> LogLine {
@@ -90,11 +134,15 @@ pub Mistake is Shown {
       :miscounted(option, times, pairs) => "{option} was given {times} times, but --pairs is {pairs}: give it once, or once for each pair"
       :no_such_pair(pair, pairs) => "--turns names pair {pair}, but --pairs is {pairs}"
       :pair_named_twice(pair) => "--turns names pair {pair} twice"
+      :by_without_best => "--by needs --best"
     }
   }
 }
 
-pub spec fn Options.is_complete(self) -> Bool { @has_all_limits() and @names_pairs_once() }
+// Whether the options go together.
+pub spec fn Options.is_complete(self) -> Bool {
+  @has_all_limits() and @names_pairs_once() and (@measures is none or @best is not none)
+}
 
 // Whether each speed is for a pair that exists, and that has no other speed.
 spec fn Options.names_pairs_once(self) -> Bool {
@@ -124,12 +172,24 @@ pub spec fn Options.asks_for(self, request: Request) -> Bool {
     }
 }
 
+// Whether there's a ranking just if --best was given, with the measures of --by or else the
+// default.
+pub spec fn Options.ranks_by(self, ranking: Ranking?) -> Bool {
+  wanted = ranking else return @best is none
+  @best?.value == wanted.count
+    and if @measures is some(given) {
+      wanted.measures == given.list
+    } else {
+      wanted.measures == [:pinion, :spread, :size]
+    }
+}
+
 spec fn given_for<T: Exact>(at: Int, values: [T]) -> T? {
   values.get(if values.size == 1 { 0 } else { at })
 }
 
 pub fn Options.request(self) -> Request {
-  claim succeeds == @is_complete()
+  claim succeeds == (@has_all_limits() and @names_pairs_once())
   claim if succeeds { @asks_for(result) }
 
   @check_turns()
@@ -146,6 +206,19 @@ pub fn Options.request(self) -> Request {
   }
 
   Request { beats_per_hour: @beats, escape_teeth: @escape.value, pairs, speeds: @turns }
+}
+
+// Returns none if every train is to be listed.
+pub fn Options.ranking(self) -> Ranking? {
+  claim fails == (@measures is not none and @best is none)
+  claim if succeeds { @ranks_by(result) }
+
+  best = @best else {
+    if @measures is not none { fail Mistake.by_without_best }
+    return none
+  }
+
+  Ranking { count: best.value, measures: @measures?.list else [:pinion, :spread, :size] }
 }
 
 fn Options.check_turns(self) {

@@ -93,3 +93,28 @@ test "a speed for a pair that's missing, or has one already, is refused" {
   expect refusal("--pairs 2", "--pairs 2 --turns 1:8 --turns 2:60 --turns {each("1:8", "01:9")}")
     == "--turns names pair 1 twice"
 }
+
+fn ranking_of(more: Str) -> Ranking? {
+  cli.parse<Options>("geartrain", "{valid} {more}".words().list()).ranking()
+}
+
+test "--best ranks by pinion, spread and size, unless --by says otherwise" {
+  expect ranking_of("") is none
+  expect ranking_of("--best 5") == Ranking { count: 5, measures: [:pinion, :spread, :size] }
+  expect ranking_of("--by size,pinion --best 9223372036854775807")
+    == Ranking { count: Int.max_value(), measures: [:size, :pinion] }
+}
+
+test "a bad --best is refused" {
+  expect refusal("--pairs 2", "--pairs 2 --best 0") == "--best: must be 1 or more"
+  expect refusal(
+    "--pairs 2",
+    "--pairs 2 --best={each("", "+5", "-5", "5.0", "9223372036854775808")}",
+  ) == "--best must be a whole number such as 3 or 15"
+}
+
+test "an unknown, empty or repeated measure is refused" {
+  bad = each("", ",", "size,", ",size", "size,,pinion", "Size", "teeth", "size,spread,size")
+  expect refusal("--pairs 2", "--pairs 2 --best 5 --by={bad}")
+    == "--by must be one to three of pinion, spread and size, with commas between them and no repeats"
+}

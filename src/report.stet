@@ -1,16 +1,20 @@
 // What the command prints. The table comes a line at a time, so that each train can be printed as
 // soon as it's found.
 import ./cells { Line, has_cells, is_cell }
-import ./notation { number_in }
+import ./measure { Measure }
+import ./notation { Ratio, number_in }
 import ./pair { Limits }
 import ./teeth { Teeth }
 import ./train { Request, Train }
 
-pub spec fn is_heading(line: [u8], request: Request) -> Bool {
+const distance_width = 11
+
+pub spec fn is_heading(line: [u8], request: Request, measures: [Measure]) -> Bool {
   cells = line.word_list()
   not line.has('\n')
-    and cells.size == 3 * request.pairs.size
-    and every at in 0..request.pairs.size { names_pair(cells, at) }
+    and cells.size == 3 * request.pairs.size + measures.size
+    and (every at in 0..request.pairs.size { names_pair(cells, at) })
+    and every at, measure in measures { cells[3 * request.pairs.size + at] == measure.name.bytes }
 }
 
 spec fn names_pair(cells: [List<u8>], at: Int) -> Bool {
@@ -20,8 +24,8 @@ spec fn names_pair(cells: [List<u8>], at: Int) -> Bool {
     and cells[3 * at + 2] == "distance" + decimal(at + 1)
 }
 
-pub fn heading(request: Request) -> Text {
-  claim is_heading(result, request)
+pub fn heading(request: Request, measures: [Measure]) -> Text {
+  claim is_heading(result, request, measures)
 
   var line = Line()
   for at in 0..request.pairs.size {
@@ -31,15 +35,25 @@ pub fn heading(request: Request) -> Text {
     add_pair(edit line, "wheel{at + 1}", "pinion{at + 1}", "distance{at + 1}")
   }
 
+  for measure in measures { line.add(measure.name, width: distance_width) }
+
   line.text()
 }
 
-// A row is one line, with a wheel, a pinion and a center distance for each pair, and nothing else.
-pub spec fn is_row(line: [u8], request: Request, train: Train) -> Bool {
+// A row is one line, with a wheel, a pinion and a center distance for each pair, then the value of
+// each measure, and nothing else.
+pub spec fn is_row(line: [u8], request: Request, measures: [Measure], train: Train) -> Bool {
   cells = line.word_list()
   not line.has('\n')
-    and cells.size == 3 * request.pairs.size
-    and every at, limits in request.pairs { shows_pair(cells, at, limits, train) }
+    and cells.size == 3 * request.pairs.size + measures.size
+    and (every at, limits in request.pairs { shows_pair(cells, at, limits, train) })
+    and every at, measure in measures {
+      is_exactly(cells[3 * request.pairs.size + at], measure.value(request, train))
+    }
+}
+
+spec fn is_exactly(text: [u8], value: Ratio) -> Bool {
+  number_in(text) is some(shown) and shown.above * value.below == value.above * shown.below
 }
 
 spec fn shows_pair(cells: [List<u8>], at: Int, limits: Limits, train: Train) -> Bool {
@@ -58,10 +72,10 @@ spec fn is_distance(text: [u8], limits: Limits, combined_teeth: Int) -> Bool {
       == limits.module.numerator.value() * combined_teeth * shown.below
 }
 
-pub fn row(request: Request, train: Train) -> Text {
+pub fn row(request: Request, measures: [Measure], train: Train) -> Text {
   proved require train.wheels.size == request.pairs.size
     and train.pinions.size == request.pairs.size
-  claim is_row(result, request, train)
+  claim is_row(result, request, measures, train)
 
   var line = Line()
   for at, limits in request.pairs {
@@ -71,6 +85,10 @@ pub fn row(request: Request, train: Train) -> Text {
     wheel = train.wheels[at]
     pinion = train.pinions[at]
     add_pair(edit line, "{wheel}", "{pinion}", distance_text(limits, wheel, pinion))
+  }
+
+  for measure in measures {
+    line.add(measure_text(measure, request, train), width: distance_width)
   }
 
   line.text()
@@ -83,13 +101,22 @@ fn distance_text(limits: Limits, wheel: Teeth, pinion: Teeth) -> Text {
   limits.center_distance(wheel, pinion).text()
 }
 
+fn measure_text(measure: Measure, request: Request, train: Train) -> Text {
+  proved require train.wheels.size == request.pairs.size
+    and train.pinions.size == request.pairs.size
+  claim is_exactly(result, measure.value(request, train))
+  claim is_cell(result)
+
+  measure.of(request, train).text()
+}
+
 fn add_pair(edit line: Line, wheel: Str, pinion: Str, distance: Str) {
   proved require is_cell(wheel) and is_cell(pinion) and is_cell(distance)
   claim line.cells() == (old line).cells() + [wheel.bytes, pinion.bytes, distance.bytes]
 
   line.add(wheel, width: 7)
   line.add(pinion, width: 8)
-  line.add(distance, width: 11)
+  line.add(distance, width: distance_width)
 }
 
 // Says why there's no train. A pair that nothing fits is likely a slip, so it's pointed out.

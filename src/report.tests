@@ -6,7 +6,7 @@ fn request_for(pairs: [Limits]) -> Request {
 
 test "a cell that's too wide pushes the others along" {
   request = request_for(List.filled(2, limits(span(1, 1), [], "0.0000000002", "0", "0")))
-  expect row(request, Train { wheels: [12_345_678, 80], pinions: [123_456_789, 10] })
+  expect row(request, [], Train { wheels: [12_345_678, 80], pinions: [123_456_789, 10] })
     == "12345678 123456789 0.0135802467 80      10       0.000000009"
 }
 

@@ -23,3 +23,10 @@ LC_ALL=C awk 'NR > 1 {
   }
   if (wrong || NF != 15 || beats != 1800000 * pinions) { print "wrong train: " $0; exit 1 }
 }' out
+
+# A huge shortlist has the same rows. Sorting them by size, stably, gives the order that it must have.
+"$PROGRAM" --beats 1800000 --escape 15 --pairs 5 --wheels 60-100 --pinions 6,7,8,10,12 \
+  --module 0.15 --distance 5-8 --best 9223372036854775807 --by size > best 2> err
+[ "$(cat err)" = '655,230 of 655,230 trains' ]
+LC_ALL=C awk 'NR > 1 { $16 = $3 + $6 + $9 + $12 + $15; print }' out | LC_ALL=C sort -s -n -k16,16 > expected
+sed 1d best | tr -s ' ' | cmp - expected

@@ -28,7 +28,9 @@ expect_exit 2 --beats 18000 $shop
 expect_text err '--pairs is needed'
 
 expect_exit 0 --help
-expect_text out '--distance LOW-HIGH'
+for option in '--distance LOW-HIGH' '--turns PAIR:RATE' '--best N' '--by LIST'; do
+  expect_text out "$option"
+done
 
 # A full disk stops a search that would otherwise run for hours, and is never reported as success.
 if [ -c /dev/full ]; then
@@ -39,6 +41,11 @@ if [ -c /dev/full ]; then
     [ "$code" = 101 ] || { echo "expected exit code 101 for a full disk, but got $code"; exit 1; }
     expect_text err 'the list is incomplete'
   done
+
+  code=0
+  "$PROGRAM" --beats 18000 --pairs 3 $shop --best 1 > /dev/full 2> err || code=$?
+  [ "$code" = 101 ] || { echo "expected exit code 101 for a lost shortlist, but got $code"; exit 1; }
+  expect_text err 'the list is incomplete'
 fi
 
 # The first pinions give a train, and the search then goes on for many minutes without another.
