@@ -5,12 +5,12 @@
 // their stage can't work with them, and doesn't start at all if some stage can't work.
 import big { Integer }
 import ./factoring { Factorings, Mark, meets_from }
-import ./fraction
+import ./fraction { Fraction }
 import ./pair { Choice, has_rising_pinions }
 import ./speed { Speed }
 import ./stage { Stage }
 import ./teeth { Teeth, comes_before, fits_from, product_from }
-import ./train { Request, Train, wheel_product }
+import ./train { Request, Train, is_ratio, wheel_product }
 
 // `plans` is a stack of what's still to be tried, and `batch` is the plan that's being factored.
 pub type Search { menu: Menu, stages: List<Stage>, plans: List<Plan>, batch: Batch? = none }
@@ -19,8 +19,11 @@ pub type Search { menu: Menu, stages: List<Stage>, plans: List<Plan>, batch: Bat
   claim has_first_on_top(@plans)
   claim if @batch is some(batch) { is_before_all(batch.pinions, @plans) }
 
-// A request, and the choices for each of its pairs.
-type Menu { request: Request, choices: List<List<Choice>> }
+// A request, its gear ratio, and the choices for each of its pairs.
+type Menu { request: Request, ratio: Fraction, choices: List<List<Choice>> }
+  claim every train: Train {
+    @request.is_rate_of(train) == is_ratio(train.wheels, train.pinions, @ratio)
+  }
   claim @choices.size == @request.pairs.size
   claim every choices in @choices { has_rising_pinions(choices) }
   claim every i, limits in @request.pairs {
@@ -50,7 +53,8 @@ pub spec fn Search.work_left(self) -> (Int, Int) {
 pub fn Search.new(request: Request) -> Search {
   claim every train: Train { result.pending(train) == Int(request.is_met_by(train)) }
 
-  menu = Menu { request, choices: request.pairs.map(limits => limits.choices()) }
+  choices = request.pairs.map(limits => limits.choices())
+  menu = Menu { request, ratio: request.gear_ratio(), choices }
   stages = stage.stages_of(request, menu.choices)
   if not stage.could_all_work(stages) { return Search { menu, stages, plans: [] } }
   Search { menu, stages, plans: [Plan { chosen: [] }] }
@@ -87,7 +91,7 @@ pub Search is Iterator {
       if plan.chosen.size < @menu.choices.size {
         @menu.split(plan, edit @plans)
       } else {
-        @batch = batch_for(plan, @menu.request)
+        @batch = @menu.batch_for(plan)
       }
     }
   }
@@ -143,16 +147,16 @@ fn Menu.split(self, plan: Plan, edit plans: List<Plan>) {
 }
 
 // Returns none if a product of wheels wouldn't be a whole number.
-fn batch_for(plan: Plan, request: Request) -> Batch? {
-  require plan.chosen.size == request.pairs.size
+fn Menu.batch_for(self, plan: Plan) -> Batch? {
+  require plan.chosen.size == @choices.size
   claim if result is some(batch) { batch.pinions == plan.pinions() }
   claim every train: Train {
-    pending_in(result, train) == Int(plan.leads_to(train, request))
+    pending_in(result, train) == Int(plan.leads_to(train, @request))
   }
 
   pinions = plan.chosen.map(choice => choice.pinion)
-  total = try wheel_product(request.gear_ratio(), pinions)
-  marks = try marks_for(request.speeds, pinions, total)
+  total = try wheel_product(@ratio, pinions)
+  marks = try marks_for(@request.speeds, pinions, total)
   Batch { pinions, wheels: Factorings(total, plan.chosen.map(choice => choice.wheels), marks) }
 }
 
