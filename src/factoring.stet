@@ -128,9 +128,11 @@ fn Spans.new(spans: [Span], marks: [Mark]) -> Spans {
 // Returns false if the branch misses a mark that it has reached, or has used a factor that the
 // wheels past a later mark need.
 fn Branch.could_meet(self, marks: [Mark]) -> Bool {
+  proved require every mark in marks { mark.rest.value() >= 1 }
   claim if result { @meets_here(marks) }
   claim every wheels: List<Teeth> {
-    if product_from(wheels, @chosen.size) == @rest.value()
+    if (every mark in marks { mark.at <= wheels.size })
+        and product_from(wheels, @chosen.size) == @rest.value()
         and meets_from(wheels, marks, @chosen.size) {
       result
     }
@@ -139,6 +141,14 @@ fn Branch.could_meet(self, marks: [Mark]) -> Bool {
   at = @chosen.size
   if marks.any(mark => mark.at == at and mark.rest.compare(@rest) != 0) { return false }
   next = marks.first_where(mark => mark.at > at) else return true
+  prove every wheels: List<Teeth> {
+    if next.at <= wheels.size {
+      product_from(wheels, at) % product_from(wheels, next.at) == 0
+    }
+  } by {
+    teeth.product_splits(wheels, at, next.at)
+  }
+
   fraction.whole_quotient(@rest, next.rest) is not none
 }
 

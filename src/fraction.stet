@@ -45,15 +45,7 @@ pub fn Fraction.is_at_most(self, other: Fraction) -> Bool {
     == (@numerator.value() * other.denominator.value()
       <= other.numerator.value() * @denominator.value())
 
-  @compare(other) <= 0
-}
-
-// Returns a number below 0 if this is the smaller, 0 if they're equal, and else one above 0.
-pub fn Fraction.compare(self, other: Fraction) -> Int {
-  claim (result <= 0) == @ratio().is_at_most(other.ratio())
-  claim (result >= 0) == other.ratio().is_at_most(@ratio())
-
-  @numerator.mul(other.denominator).compare(other.numerator.mul(@denominator))
+  @numerator.mul(other.denominator).compare(other.numerator.mul(@denominator)) <= 0
 }
 
 pub fn Fraction.plus(self, other: Fraction) -> Fraction {

@@ -5,11 +5,14 @@ import ./notation { Ratio }
 import ./pair { Limits }
 import ./train { Request, Train }
 
-pub table Measure | is_more_better: Bool {
-  pinion          | true   // the teeth of the smallest pinion
-  spread          | false  // the greatest wheel / pinion ratio over the least
-  size            | false  // the sum of the center distances
-}
+pub type Measure =
+  | pinion  // the teeth of the smallest pinion
+  | spread  // the greatest wheel / pinion ratio over the least
+  | size    // the sum of the center distances
+
+// A spread's denominator is a product of two counts, so it's below 2^126. Two spreads that differ
+// at all therefore differ within this many binary places.
+const spread_places = 252
 
 pub spec fn Measure.value(self, request: Request, train: Train) -> Ratio {
   claim result.below > 0
@@ -37,7 +40,7 @@ spec fn ratio_at(train: Train, at: Int) -> Ratio {
 // Each of the next three is about the first `count` pairs.
 spec fn greatest_ratio(train: Train, count: Int) -> Ratio {
   decreases count
-  claim result.above > 0 and result.below > 0
+  claim 0 < result.above < 1 << 63 and 0 < result.below < 1 << 63
   claim every at in 0..count { ratio_at(train, at).is_at_most(result) }
 
   if count <= 1 { return ratio_at(train, 0) }
@@ -47,7 +50,7 @@ spec fn greatest_ratio(train: Train, count: Int) -> Ratio {
 
 spec fn least_ratio(train: Train, count: Int) -> Ratio {
   decreases count
-  claim result.above > 0 and result.below > 0
+  claim 0 < result.above < 1 << 63 and 0 < result.below < 1 << 63
   claim every at in 0..count { result.is_at_most(ratio_at(train, at)) }
 
   if count <= 1 { return ratio_at(train, 0) }
@@ -77,6 +80,69 @@ pub fn Measure.of(self, request: Request, train: Train) -> Fraction {
     :spread => spread_of(train)
     :size => size_of(request.pairs, train)
   }
+}
+
+// Returns a whole number to rank the train by, which is less for a better train. It ranks exactly
+// as the measure does, and comparing two takes no multiplication.
+pub fn Measure.key(self, request: Request, train: Train) -> Integer {
+  proved require train.wheels.size == request.pairs.size
+    and train.pinions.size == request.pairs.size
+  claim result.value() == @key_for(@value(request, train))
+
+  value = @of(request, train)
+  match self {
+    :pinion => value.numerator.neg()
+    :spread => value.numerator.shl(spread_places).div_rounded(value.denominator, :floor)
+      else panic("a denominator is never 0")
+    :size => value.numerator  // The denominator comes from the modules alone.
+  }
+}
+
+pub spec fn Measure.key_for(self, value: Ratio) -> Int {
+  match self {
+    :pinion => -value.above
+    :spread => if value.below > 0 {
+      (value.above * (1 << spread_places)).floor_div(value.below)
+    } else {
+      0
+    }
+    :size => value.above
+  }
+}
+
+pub proof fn keys_rank_exactly(measure: Measure, request: Request, a: Train, b: Train) {
+  require a.pinions.size == b.pinions.size
+
+  spec ours = measure.value(request, a)
+  spec theirs = measure.value(request, b)
+  claim measure.prefers(ours, theirs) == (measure.key_for(ours) < measure.key_for(theirs))
+
+  if measure is :size {
+    sums_share_a_denominator(request.pairs, a, b, a.pinions.size)
+  }
+
+  if measure is :spread { places_are_enough(ours, theirs) }
+}
+
+proof fn sums_share_a_denominator(pairs: [Limits], a: Train, b: Train, count: Int) {
+  decreases count
+  claim sum_of_distances(pairs, a, count).below == sum_of_distances(pairs, b, count).below
+
+  if count > 0 { sums_share_a_denominator(pairs, a, b, count - 1) }
+}
+
+proof fn places_are_enough(a: Ratio, b: Ratio) {
+  require 0 < a.below < 1 << 126, 0 < b.below < 1 << 126
+  claim b.is_at_most(a) == (Measure.spread.key_for(b) <= Measure.spread.key_for(a))
+
+  spec x = Measure.spread.key_for(a)
+  spec y = Measure.spread.key_for(b)
+  spec both = a.below * b.below
+  spec left = a.above * b.below * (1 << spread_places)
+  spec right = b.above * a.below * (1 << spread_places)
+  prove 0 < both < 1 << spread_places
+  prove x * both <= left < x * both + both
+  prove y * both <= right < y * both + both
 }
 
 fn spread_of(train: Train) -> Fraction {

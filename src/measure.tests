@@ -22,3 +22,17 @@ test "ratios that differ by a hair are told apart, however large the counts" {
   expect measures(["1", "1"], [most, most - 1], [most - 1, most - 2])
     == ["{most - 2}", "{square}/{square.sub_int(1)}", "{i128(most) * 2 - 2}"]
 }
+
+test "spreads that differ by a hair have different keys, and equal ones have the same" {
+  most = Int.max_value()
+  pairs = List.filled(2, limits(span(1, 1), [], "1", "0", "0"))
+  request = Request { beats_per_hour: number("18000"), escape_teeth: 15, pairs }
+  trains = [
+    Train { wheels: [most, most - 1], pinions: [most - 1, most - 2] },
+    Train { wheels: [most - 1, most - 2], pinions: [most - 2, most - 3] },
+    Train { wheels: [60, 70], pinions: [7, 7] },
+    Train { wheels: [70, 90], pinions: [10, 15] },
+  ]
+  keys = trains.map(train => Measure.spread.key(request, train))
+  expect keys[0].compare(keys[1]) < 0 and keys[2] == keys[3]
+}

@@ -35,7 +35,15 @@ pub fn heading(request: Request, measures: [Measure]) -> Text {
     add_pair(edit line, "wheel{at + 1}", "pinion{at + 1}", "distance{at + 1}")
   }
 
-  for measure in measures { line.add(measure.name, width: distance_width) }
+  for at, measure in measures {
+    invariant line.cells().size == 3 * request.pairs.size + at
+    invariant every done in 0..request.pairs.size { names_pair(line.cells(), done) }
+    invariant every done in 0..at {
+      line.cells()[3 * request.pairs.size + done] == measures[done].name.bytes
+    }
+
+    line.add(measure.name, width: distance_width)
+  }
 
   line.text()
 }
@@ -87,7 +95,13 @@ pub fn row(request: Request, measures: [Measure], train: Train) -> Text {
     add_pair(edit line, "{wheel}", "{pinion}", distance_text(limits, wheel, pinion))
   }
 
-  for measure in measures {
+  for at, measure in measures {
+    invariant line.cells().size == 3 * request.pairs.size + at
+    invariant every done, limits in request.pairs { shows_pair(line.cells(), done, limits, train) }
+    invariant every done in 0..at {
+      is_exactly(line.cells()[3 * request.pairs.size + done], measures[done].value(request, train))
+    }
+
     line.add(measure_text(measure, request, train), width: distance_width)
   }
 

@@ -56,6 +56,7 @@ pub fn Search.new(request: Request) -> Search {
   choices = request.pairs.map(limits => limits.choices())
   menu = Menu { request, ratio: request.gear_ratio(), choices }
   stages = stage.stages_of(request, menu.choices)
+  proof menu.stages_accept(stages, Plan { chosen: [] })
   if not stage.could_all_work(stages) { return Search { menu, stages, plans: [] } }
   Search { menu, stages, plans: [Plan { chosen: [] }] }
 }
@@ -83,10 +84,12 @@ pub Search is Iterator {
       invariant every train: Train { @pending(train) == (old self).pending(train) }
 
       if edit @batch is some(batch) {
+        proof @menu.plans_come_later(batch.pinions, @plans)
         if batch.wheels.next() is some(wheels) { return Train { wheels, pinions: batch.pinions } }
       }
 
       plan = try @plans.pop()
+      proof @menu.stages_accept(@stages, plan)
       if not stage.could_start_with(edit @stages, plan.chosen) { continue }
       if plan.chosen.size < @menu.choices.size {
         @menu.split(plan, edit @plans)
@@ -163,7 +166,7 @@ fn Menu.batch_for(self, plan: Plan) -> Batch? {
 // Returns what the wheels past each fixed speed have to multiply to, or none if one of those
 // products wouldn't be a whole number.
 fn marks_for(speeds: [Speed], pinions: [Teeth], total: Integer) -> List<Mark>? {
-  proved require every speed in speeds { speed.pair <= pinions.size }
+  proved require total.value() >= 0 and every speed in speeds { speed.pair <= pinions.size }
   claim if result is some(marks) {
     every mark in marks { mark.at <= pinions.size and mark.rest.value() >= 1 }
   }
@@ -177,14 +180,67 @@ fn marks_for(speeds: [Speed], pinions: [Teeth], total: Integer) -> List<Mark>? {
   }
 
   var marks = List<Mark>()
-  for speed in speeds {
-    first_wheels = try wheel_product(speed.turns_per_hour, pinions[..speed.pair])
-    rest = try fraction.whole_quotient(total, first_wheels)
-    if rest.is_zero() { return none }
-    marks.push(Mark { at: speed.pair, rest })
+  for at, speed in speeds {
+    invariant every mark in marks { mark.at <= pinions.size and mark.rest.value() >= 1 }
+    invariant every train: Train {
+      if train.pinions == pinions
+          and train.wheels.size == pinions.size
+          and product_from(train.wheels, 0) == total.value() {
+        train.has_speeds(speeds[..at]) == meets_from(train.wheels, marks, 0)
+      }
+    }
+
+    marks.push(try mark_for(speed, pinions, total))
   }
 
   marks
+}
+
+fn mark_for(speed: Speed, pinions: [Teeth], total: Integer) -> Mark? {
+  proved require total.value() >= 0 and speed.pair <= pinions.size
+  claim if result is some(mark) { mark.at == speed.pair and mark.rest.value() >= 1 }
+  claim every train: Train {
+    if train.pinions == pinions
+        and train.wheels.size == pinions.size
+        and product_from(train.wheels, 0) == total.value() {
+      train.has_ratio(0, speed.pair, speed.turns_per_hour)
+        == (result is some(mark) and product_from(train.wheels, speed.pair) == mark.rest.value())
+    }
+  } by {
+    teeth.product_splits(train.wheels, 0, speed.pair)
+  }
+
+  first_wheels = try wheel_product(speed.turns_per_hour, pinions[..speed.pair])
+  rest = try fraction.whole_quotient(total, first_wheels)
+  if rest.is_zero() { none } else { Mark { at: speed.pair, rest } }
+}
+
+proof fn Menu.stages_accept(self, stages: [Stage], plan: Plan) {
+  require every each in stages { each.belongs_to(@request, @choices) }
+  claim every train: Train {
+    if plan.leads_to(train, @request) {
+      every each in stages { each.accepts(train, plan.chosen) }
+    }
+  } by {
+    prove stage.follows(train, plan.chosen, @choices)
+    prove every each in stages { each.accepts(train, plan.chosen) } by {
+      stage.accepts_its_trains(each, @request, @choices, train, plan.chosen)
+    }
+  }
+}
+
+proof fn Menu.plans_come_later(self, pinions: [Teeth], plans: [Plan]) {
+  require is_before_all(pinions, plans), every plan in plans { plan.chosen.size <= @choices.size }
+  claim every later: Train {
+    if plans.count(plan => plan.leads_to(later, @request)) > 0 {
+      comes_before(pinions, later.pinions)
+    }
+  } by {
+    if plans.first_where(plan => plan.leads_to(later, @request)) is some(first) {
+      prove first.pinions() == later.pinions[..first.chosen.size]
+      prove comes_before(pinions, first.pinions())
+    }
+  }
 }
 
 spec fn Plan.leads_to(self, train: Train, request: Request) -> Bool {

@@ -57,19 +57,57 @@ pub fn stages_of(request: Request, menu: [List<Choice>]) -> List<Stage> {
 
   var stages = List<Stage>(), start: Size = 0
   var entering = fraction.whole(1)
-  for speed in request.speeds.sorted_by(each => each.pair) {
-    ratio = speed.turns_per_hour.over(entering)
-    stages.push(Stage { start, ratio, menu: copy menu[start..speed.pair] })
+  speeds = request.speeds.sorted_by(each => each.pair)
+  for at, speed in speeds {
+    invariant every stage in stages { stage.belongs_to(request, menu) }
+    invariant start <= menu.size and not entering.is_zero()
+    invariant every later in speeds[at..] { start <= later.pair }
+    invariant has_speed(request, start, entering)
+
+    stages.push(stage_between(request, menu, start, entering, speed.pair, speed.turns_per_hour))
     start = speed.pair
     entering = speed.turns_per_hour
   }
 
-  stages.push(Stage { start, ratio: request.gear_ratio().over(entering), menu: copy menu[start..] })
+  stages.push(stage_between(request, menu, start, entering, menu.size, request.gear_ratio()))
   stages
+}
+
+// Whether the first `count` pairs have this ratio in every train with the right speeds.
+spec fn has_speed(request: Request, count: Int, speed: Fraction) -> Bool {
+  every train: Train {
+    if request.is_timed_by(train) { train.has_ratio(0, count, speed) }
+  }
+}
+
+fn stage_between(
+  request: Request,
+  menu: [List<Choice>],
+  start: Size,
+  entering: Fraction,
+  end: Size,
+  leaving: Fraction,
+) -> Stage {
+  proved require start <= end <= menu.size and not entering.is_zero()
+  proved require has_speed(request, start, entering) and has_speed(request, end, leaving)
+  claim result.belongs_to(request, menu)
+
+  ratio = leaving.over(entering)
+  prove every each: Train {
+    if request.is_timed_by(each) { each.has_ratio(start, end, ratio) }
+  } by {
+    train.ratio_between(each, start, end, entering, leaving, ratio)
+  }
+
+  Stage { start, ratio, menu: copy menu[start..end] }
 }
 
 // Returns false if some stage can't work. The quickest tests come first.
 pub fn could_all_work(stages: [Stage]) -> Bool {
+  claim every train: Train {
+    if every stage in stages { stage.accepts(train, []) } { result }
+  }
+
   for stage in stages {
     if not stage.could_reach_ratio([]) { return false }
     if not supply.has_factors_for(stage.ratio, stage.menu) { return false }
@@ -80,6 +118,13 @@ pub fn could_all_work(stages: [Stage]) -> Bool {
 
 // Returns false if the stage that the last of these choices is in can't work with them.
 pub fn could_start_with(edit stages: [Stage], chosen: [Choice]) -> Bool {
+  claim every train: Train {
+    if every stage in old stages { stage.accepts(train, chosen) } { result }
+  }
+
+  claim stages.size == (old stages).size
+    and every at, stage in stages { stage.is_same_as((old stages)[at]) }
+
   is_alone = stages.size == 1
   edit stage = stages.first_where(each => each.start <= chosen.size <= each.start + each.menu.size)
     else return true
@@ -106,6 +151,33 @@ fn Stage.recall(edit self, take chosen: List<Choice>) -> Bool {
   works = @works_with(chosen)
   if @verdicts.size < most_verdicts { @verdicts[chosen] = works }
   works
+}
+
+// Whether the train's own part meets this stage, after these choices for the train's first few
+// pairs.
+pub spec fn Stage.accepts(self, train: Train, chosen: [Choice]) -> Bool {
+  end = @start + @menu.size
+  end <= min(train.wheels.size, train.pinions.size)
+    and @is_met_by(
+      Train { wheels: train.wheels[@start..end], pinions: train.pinions[@start..end] },
+      chosen[min(@start, chosen.size)..],
+    )
+}
+
+pub proof fn accepts_its_trains(
+  stage: Stage,
+  request: Request,
+  menu: [List<Choice>],
+  train: Train,
+  chosen: [Choice],
+) {
+  require stage.belongs_to(request, menu), request.is_timed_by(train), follows(train, chosen, menu)
+  claim stage.accepts(train, chosen)
+}
+
+// Whether the two differ only in their verdicts.
+pub spec fn Stage.is_same_as(self, other: Stage) -> Bool {
+  @start == other.start and @ratio == other.ratio and @menu == other.menu
 }
 
 // Whether these are the wheels and pinions of just this stage, work, and start with these choices.

@@ -83,6 +83,31 @@ pub spec fn product_from(counts: [Teeth], start: Int) -> Int {
   if 0 <= start < counts.size { counts[start] * product_from(counts, start + 1) } else { 1 }
 }
 
+pub proof fn product_splits(counts: [Teeth], start: Int, middle: Int) {
+  require 0 <= start <= middle <= counts.size
+  decreases middle - start
+  claim product_from(counts, start)
+    == product_from(counts[start..middle], 0) * product_from(counts, middle)
+
+  if start < middle {
+    product_splits(counts, start + 1, middle)
+    product_of_rest(counts[start..middle], 1)
+    prove counts[start..middle][1..] == counts[start + 1..middle]
+  }
+}
+
+pub proof fn product_of_rest(counts: [Teeth], start: Int) {
+  require 0 <= start <= counts.size
+  decreases counts.size - start
+  claim product_from(counts, start) == product_from(counts[start..], 0)
+
+  if start < counts.size {
+    product_of_rest(counts, start + 1)
+    product_of_rest(counts[start..], 1)
+    prove counts[start..][1..] == counts[start + 1..]
+  }
+}
+
 pub fn product(counts: [Teeth]) -> Integer {
   claim result.value() == product_from(counts, 0)
 

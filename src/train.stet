@@ -78,8 +78,36 @@ pub spec fn is_ratio(wheels: [Teeth], pinions: [Teeth], ratio: Fraction) -> Bool
     == ratio.numerator.value() * product_from(pinions, 0)
 }
 
+// The ratio of a run of pairs is the speed that leaves it over the speed that enters it.
+pub proof fn ratio_between(
+  train: Train,
+  start: Int,
+  end: Int,
+  entering: Fraction,
+  leaving: Fraction,
+  ratio: Fraction,
+) {
+  require start <= end, train.has_ratio(0, start, entering), train.has_ratio(0, end, leaving)
+  require ratio.numerator.value() == leaving.numerator.value() * entering.denominator.value()
+  require ratio.denominator.value() == leaving.denominator.value() * entering.numerator.value()
+  claim train.has_ratio(start, end, ratio)
+
+  teeth.product_splits(train.wheels[..end], 0, start)
+  teeth.product_of_rest(train.wheels[..end], start)
+  teeth.product_splits(train.pinions[..end], 0, start)
+  teeth.product_of_rest(train.pinions[..end], start)
+  prove product_from(train.wheels[..end], 0)
+    == product_from(train.wheels[..start], 0) * product_from(train.wheels[start..end], 0)
+  prove product_from(train.pinions[..end], 0)
+    == product_from(train.pinions[..start], 0) * product_from(train.pinions[start..end], 0)
+}
+
 // Returns what the wheels have to multiply to, or none if that isn't a whole number.
 pub fn wheel_product(ratio: Fraction, pinions: [Teeth]) -> Integer? {
+  claim if result is some(total) {
+    total.value() >= 0 and (total.value() > 0 or ratio.is_zero())
+  }
+
   claim every wheels: List<Teeth> {
     is_ratio(wheels, pinions, ratio)
       == (result is some(total) and product_from(wheels, 0) == total.value())
