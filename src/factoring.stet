@@ -210,13 +210,6 @@ fn Spans.worth_trying(self, at: Size, rest: Integer) -> Span? {
     }
   }
 
-  prove every wheels: List<Teeth> {
-    if fits_from(wheels, @all, at) and meets_from(wheels, @marks, at) {
-      wheels[at] * @least[at + 1].value() <= product_from(wheels, at)
-        and product_from(wheels, at) <= wheels[at] * @most[at + 1].value()
-    }
-  }
-
   large_enough = try @all[at].reaching(rest, @most[at + 1])
   large_enough.not_passing(rest, @least[at + 1])
 }

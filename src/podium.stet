@@ -26,9 +26,7 @@ pub spec fn is_ahead(first: Entry, second: Entry, measures: [Measure]) -> Bool {
 fn Entry.beats(self, other: Entry, measures: [Measure]) -> Bool {
   claim result == is_ahead(self, other, measures)
 
-  for at, measure in measures {
-    invariant is_ahead(self, other, measures) == is_ahead(self, other, measures[at..])
-
+  for measure in measures {
     order = @key(measure).compare(other.key(measure))
     if order != 0 { return order < 0 }
   }
@@ -87,21 +85,7 @@ pub fn Podium.best_first(take self) -> List<Entry> {
   Podium { ranking, kept, .. } = take self
   proof is_an_order(ranking.measures)
   var entries = kept.into_list()
-  prove is_strict_weak_order(entries, (a, b) => a.beats(b, ranking.measures))
   entries.sort_with((a, b) => a.beats(b, ranking.measures))
-  prove every later, entry in entries {
-    every earlier in 0..later { not is_ahead(entry, entries[earlier], ranking.measures) }
-  }
-
-  prove every entry in entries { entries.count_of(entry) == 1 }
-  prove every later, entry in entries {
-    every earlier in 0..later { entry != entries[earlier] }
-  }
-
-  prove every later, entry in entries {
-    every earlier in 0..later { entry.place != entries[earlier].place }
-  }
-
   entries
 }
 

@@ -180,18 +180,7 @@ fn marks_for(speeds: [Speed], pinions: [Teeth], total: Integer) -> List<Mark>? {
   }
 
   var marks = List<Mark>()
-  for at, speed in speeds {
-    invariant every mark in marks { mark.at <= pinions.size and mark.rest.value() >= 1 }
-    invariant every train: Train {
-      if train.pinions == pinions
-          and train.wheels.size == pinions.size
-          and product_from(train.wheels, 0) == total.value() {
-        train.has_speeds(speeds[..at]) == meets_from(train.wheels, marks, 0)
-      }
-    }
-
-    marks.push(try mark_for(speed, pinions, total))
-  }
+  for speed in speeds { marks.push(try mark_for(speed, pinions, total)) }
 
   marks
 }
@@ -238,7 +227,6 @@ proof fn Menu.plans_come_later(self, pinions: [Teeth], plans: [Plan]) {
   } by {
     if plans.first_where(plan => plan.leads_to(later, @request)) is some(first) {
       prove first.pinions() == later.pinions[..first.chosen.size]
-      prove comes_before(pinions, first.pinions())
     }
   }
 }

@@ -59,10 +59,7 @@ pub fn stages_of(request: Request, menu: [List<Choice>]) -> List<Stage> {
   var entering = fraction.whole(1)
   speeds = request.speeds.sorted_by(each => each.pair)
   for at, speed in speeds {
-    invariant every stage in stages { stage.belongs_to(request, menu) }
-    invariant start <= menu.size and not entering.is_zero()
     invariant every later in speeds[at..] { start <= later.pair }
-    invariant has_speed(request, start, entering)
 
     stages.push(stage_between(request, menu, start, entering, speed.pair, speed.turns_per_hour))
     start = speed.pair

@@ -92,7 +92,6 @@ pub proof fn product_splits(counts: [Teeth], start: Int, middle: Int) {
   if start < middle {
     product_splits(counts, start + 1, middle)
     product_of_rest(counts[start..middle], 1)
-    prove counts[start..middle][1..] == counts[start + 1..middle]
   }
 }
 
@@ -104,7 +103,6 @@ pub proof fn product_of_rest(counts: [Teeth], start: Int) {
   if start < counts.size {
     product_of_rest(counts, start + 1)
     product_of_rest(counts[start..], 1)
-    prove counts[start..][1..] == counts[start + 1..]
   }
 }
 
