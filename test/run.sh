@@ -49,13 +49,17 @@ if [ -c /dev/full ]; then
 fi
 
 # The first pinions give a train, and the search then goes on for many minutes without another.
-"$PROGRAM" --beats 5751219389918430/5764801 --escape 15 --pairs 8 --wheels 40-120 \
-  --pinions 7,8,9,10,11,12,13,14,15,16,17,18,19,20 --module 0.15 --distance 0-99 > sparse 2> err &
-search=$!
-for _ in $(seq 100); do
-  [ -s sparse ] && break
-  sleep 0.1
+for turns in '' '--turns 1:61/7'; do
+  rm -f sparse
+  "$PROGRAM" --beats 5751219389918430/5764801 --escape 15 --pairs 8 --wheels 40-120 \
+    --pinions 7,8,9,10,11,12,13,14,15,16,17,18,19,20 --module 0.15 --distance 0-99 $turns \
+    > sparse 2> err &
+  search=$!
+  for _ in $(seq 100); do
+    [ -s sparse ] && break
+    sleep 0.1
+  done
+  kill $search || true
+  wait $search || true
+  expect_text sparse '61      7        5.1         61      7        5.1'
 done
-kill $search || true
-wait $search || true
-expect_text sparse '61      7        5.1         61      7        5.1'
