@@ -1,7 +1,10 @@
 # Notes
 
 ## Open questions
-None.
+- May a kept part lie outside `--wheels` or `--pinions`? "It's used as it is" suggests so, since a
+  part that I have needn't be cut. But rule 2 says that each listed wheel is in its range and each
+  pinion is one that I can cut, and the `--keep` ticket doesn't lift that rule. So for now the rule
+  wins: no train works, and the message names the part and the limit to widen.
 
 ## Rules that must always hold
 1. Every train that's listed beats at exactly the rate that I asked for, and has exactly each speed
@@ -14,6 +17,7 @@ None.
 6. A mistake in my command is refused, and is never passed off as "no train works".
 7. A shortlist has N different trains, or all that work, in rank order. No train that's left off it
    ranks ahead of one on it.
+8. Every train that's listed has each part that I kept, in its place, with exactly those teeth.
 
 ## Other rules
 - A wheel that's no larger than its pinion is listed if the limits allow it.
@@ -29,10 +33,16 @@ None.
 - A speed must be above 0, and its pair must be from 1 to `--pairs`. Naming a pair twice is a
   mistake, even with the same rate. A speed that can't be met, or that contradicts the beat rate, is
   no mistake: no train works.
+- `--keep` names a part in lowercase, with a number from 1 to `--pairs`. That number and the teeth
+  are written like `--pairs`, so `wheel01` is `wheel1`. A malformed value, an unknown part, or a part
+  named twice, even with the same teeth, is a mistake.
+- A train works only if it has all my kept parts, so the shortlist and the count cover just those.
+  Kept parts that can't give the rate or the speeds, or that break their pair's limits, are no
+  mistake: no train works.
 - An unknown, empty or repeated measure is a mistake, and so is `--by` without `--best`. Measures
   are written in lowercase, with no spaces.
 - A distance or a measure is printed as its shortest exact decimal, or as a fraction in lowest terms
   if it has none. A measure's column is as wide as a distance's.
-- With no train, nothing goes to standard output, not even the heading. If some pair has no wheel and
-  pinion that fit its distance, the message names the first such pair. Otherwise it mentions
-  `--turns` if that was given. There's no count, even with `--best`.
+- With no train, nothing goes to standard output, not even the heading. If nothing fits some pair,
+  given its limits and its kept parts, the message names the first such pair. Otherwise it mentions
+  each of `--keep` and `--turns` that was given. There's no count, even with `--best`.
