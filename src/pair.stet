@@ -39,11 +39,21 @@ pub data Limits {
   pinions: List<Teeth>,  // in any order, and perhaps with repeats
   module: Fraction,
   distances: Distances,
+  kept_wheel: Teeth? = none,
+  kept_pinion: Teeth? = none,
 } where not module.is_zero()
 
-// The rule for a pair, as SPEC.md gives it.
+// The rule for a pair, as SPEC.md gives it. A kept part narrows the limits, and never widens them.
 pub spec fn Limits.allows(self, wheel: Teeth, pinion: Teeth) -> Bool {
-  @wheels.has(wheel) and @pinions.has(pinion) and @is_in_reach(wheel + pinion)
+  @allows_wheel(wheel) and @allows_pinion(pinion) and @is_in_reach(wheel + pinion)
+}
+
+spec fn Limits.allows_wheel(self, wheel: Int) -> Bool {
+  @wheels.has(wheel) and (@kept_wheel is none or @kept_wheel == wheel)
+}
+
+spec fn Limits.allows_pinion(self, pinion: Teeth) -> Bool {
+  @pinions.has(pinion) and (@kept_pinion is none or @kept_pinion == pinion)
 }
 
 // Whether low <= module * combined_teeth / 2 <= high, with the denominators multiplied out.
@@ -78,7 +88,7 @@ pub fn Limits.choices(self) -> List<Choice> {
 
   claim has_rising_pinions(result)
 
-  var pinions = @pinions.sorted(), choices = List<Choice>()
+  var pinions = @pinions_to_try().sorted(), choices = List<Choice>()
   pinions.dedup()
   for at, pinion in pinions {
     invariant has_rising_pinions(choices)
@@ -93,16 +103,35 @@ pub fn Limits.choices(self) -> List<Choice> {
   choices
 }
 
+// Returns no pinions if the kept one isn't among those that can be cut.
+pub fn Limits.pinions_to_try(self) -> List<Teeth> {
+  claim every pinion: Teeth { result.has(pinion) == @allows_pinion(pinion) }
+
+  kept = @kept_pinion else return @pinions
+  if @pinions.has(kept) { [kept] } else { [] }
+}
+
+// Returns none if the kept wheel is out of range.
+pub fn Limits.wheels_to_try(self) -> Span? {
+  claim every wheel: Int {
+    (result is some(span) and span.has(wheel)) == @allows_wheel(wheel)
+  }
+
+  kept = @kept_wheel else return @wheels
+  if @wheels.low <= kept <= @wheels.high { Span { low: kept, high: kept } } else { none }
+}
+
 // The distance grows with the wheel, so the wheels that fit a pinion have no gap among them.
 fn Limits.wheels_for(self, pinion: Teeth) -> Span? {
   claim every wheel: Int {
     (result is some(span) and span.has(wheel))
-      == (@wheels.has(wheel) and @is_in_reach(wheel + pinion))
+      == (@allows_wheel(wheel) and @is_in_reach(wheel + pinion))
   }
 
+  wheels = try @wheels_to_try()
   (least, low_step) = @wheel_bound(@distances.low, pinion)
   (most, high_step) = @wheel_bound(@distances.high, pinion)
-  far_enough = try @wheels.reaching(least, low_step)
+  far_enough = try wheels.reaching(least, low_step)
   far_enough.not_passing(most, high_step)
 }
 
