@@ -103,6 +103,8 @@ pub fn Limits.choices(self) -> List<Choice> {
   choices
 }
 
+pub fn Limits.has_kept_part(self) -> Bool { @kept_wheel is not none or @kept_pinion is not none }
+
 // Returns no pinions if the kept one isn't among those that can be cut.
 pub fn Limits.pinions_to_try(self) -> List<Teeth> {
   claim every pinion: Teeth { result.has(pinion) == @allows_pinion(pinion) }

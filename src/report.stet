@@ -135,16 +135,33 @@ fn add_pair(edit line: Line, wheel: Str, pinion: Str, distance: Str) {
 
 // Says why there's no train. A pair that nothing fits is likely a slip, so it's pointed out.
 pub fn why_no_train(request: Request) -> Text {
-  at = request.pairs.find_where(limits => limits.choices().is_empty()) else {
-    speeds = if request.speeds.is_empty() { "" } else { " with the speeds that --turns fixes" }
-    return "no train within these limits gives {request.beats_per_hour} beats per hour{speeds}"
+  if request.pairs.find_where(limits => limits.choices().is_empty()) is some(at) {
+    return why_nothing_fits(at + 1, request.pairs[at])
   }
 
-  limits = request.pairs[at]
-  smallest = limits.pinions.min() else panic("the command line gives each pair a pinion")
-  largest = limits.pinions.max() else panic("the command line gives each pair a pinion")
-  nearest = limits.center_distance(limits.wheels.low, smallest)
-  farthest = limits.center_distance(limits.wheels.high, largest)
-  "no wheel and pinion of pair {at + 1} have a center distance of {limits.distances}"
-    + " (theirs run from {nearest} to {farthest})"
+  var demands = List<Text>()
+  if request.pairs.any(limits => limits.has_kept_part()) {
+    demands.push("the parts that --keep names")
+  }
+
+  if not request.speeds.is_empty() { demands.push("the speeds that --turns fixes") }
+  ending = if demands.is_empty() { "" } else { " with {demands.join(" and ")}" }
+  "no train within these limits gives {request.beats_per_hour} beats per hour{ending}"
+}
+
+fn why_nothing_fits(number: Int, limits: Limits) -> Text {
+  wheels = limits.wheels_to_try()
+    else return "nothing fits pair {number}, since --keep wheel{number} is outside --wheels {limits.wheels}"
+
+  pinions = limits.pinions_to_try()
+  (some(smallest), some(largest)) = (pinions.min(), pinions.max()) else {
+    counts = limits.pinions.map(count => "{count}").join(",")
+    return "nothing fits pair {number}, since --keep pinion{number} isn't among --pinions {counts}"
+  }
+
+  nearest = limits.center_distance(wheels.low, smallest)
+  farthest = limits.center_distance(wheels.high, largest)
+  condition = if limits.has_kept_part() { "with --keep, " } else { "" }
+  "no wheel and pinion of pair {number} have a center distance of {limits.distances}"
+    + " ({condition}theirs run from {nearest} to {farthest})"
 }
