@@ -146,6 +146,98 @@ test "a shortlist of the only train" with scenarios {
   })
 }
 
+test "--keep finds a lost arbor" with scenarios {
+  arguments = "{shop} --keep wheel1=80 --keep pinion2=10 --keep wheel3=70 --keep pinion3=7"
+  listing = """
+    wheel1  pinion1  distance1   wheel2  pinion2  distance2   wheel3  pinion3  distance3
+    80      8        6.6         60      10       5.25        70      7        5.775
+    80      10       6.75        75      10       6.375       70      7        5.775
+    80      12       6.9         90      10       7.5         70      7        5.775
+
+    """
+  with_tool(() => {
+    expect run_command(arguments) == CommandResult { stdout: listing, stderr: "3 trains\n" }
+  })
+}
+
+test "the shortlist and its count cover only trains with the kept parts" with scenarios {
+  arguments = "{shop} --keep pinion3=7 --turns 2:60 --best 3"
+  listing = """
+    wheel1  pinion1  distance1   wheel2  pinion2  distance2   wheel3  pinion3  distance3   pinion      spread      size
+    60      8        5.1         64      8        5.4         70      7        5.775       7           4/3         16.275
+    64      8        5.4         60      8        5.1         70      7        5.775       7           4/3         16.275
+    64      8        5.4         75      10       6.375       70      7        5.775       7           4/3         17.55
+
+    """
+  with_tool(() => {
+    expect run_command(arguments) == CommandResult { stdout: listing, stderr: "3 of 46 trains\n" }
+  })
+}
+
+test "every part may be kept" with scenarios {
+  arguments = "{classic} --keep pinion3=8 --keep wheel3=80 --keep wheel1=80 --keep pinion2=10"
+    + " --keep pinion1=10 --keep wheel2=75"
+  listing = """
+    wheel1  pinion1  distance1   wheel2  pinion2  distance2   wheel3  pinion3  distance3
+    80      10       9           75      10       6.8         80      8        5.5
+
+    """
+  with_tool(() => {
+    expect run_command(arguments) == CommandResult { stdout: listing, stderr: "1 train\n" }
+  })
+}
+
+// Without the kept parts, this would have over six billion trains.
+test "wide limits are quick when most parts are kept" with scenarios {
+  arguments = "--beats 1800000 --escape 15 --pairs 5 --wheels 40-150"
+    + " --pinions 6,7,8,9,10,11,12,13,14,15,16 --module 0.1 --distance 2-9"
+    + " --keep pinion1=12 --keep wheel2=90 --keep wheel3=80 --keep pinion3=8"
+    + " --keep wheel4=80 --keep pinion4=8 --keep wheel5=70 --keep pinion5=7"
+  listing = """
+    wheel1  pinion1  distance1   wheel2  pinion2  distance2   wheel3  pinion3  distance3   wheel4  pinion4  distance4   wheel5  pinion5  distance5
+    48      12       3           90      6        4.8         80      8        4.4         80      8        4.4         70      7        3.85
+    56      12       3.4         90      7        4.85        80      8        4.4         80      8        4.4         70      7        3.85
+    64      12       3.8         90      8        4.9         80      8        4.4         80      8        4.4         70      7        3.85
+    72      12       4.2         90      9        4.95        80      8        4.4         80      8        4.4         70      7        3.85
+    80      12       4.6         90      10       5           80      8        4.4         80      8        4.4         70      7        3.85
+    88      12       5           90      11       5.05        80      8        4.4         80      8        4.4         70      7        3.85
+    96      12       5.4         90      12       5.1         80      8        4.4         80      8        4.4         70      7        3.85
+    104     12       5.8         90      13       5.15        80      8        4.4         80      8        4.4         70      7        3.85
+    112     12       6.2         90      14       5.2         80      8        4.4         80      8        4.4         70      7        3.85
+    120     12       6.6         90      15       5.25        80      8        4.4         80      8        4.4         70      7        3.85
+    128     12       7           90      16       5.3         80      8        4.4         80      8        4.4         70      7        3.85
+
+    """
+  with_tool(() => {
+    expect run_command(arguments) == CommandResult { stdout: listing, stderr: "11 trains\n" }
+  })
+}
+
+test "kept parts that can't give the rate or the speeds leave no train" with scenarios {
+  message = "geartrain: no train within these limits gives 18000 beats per hour"
+    + " with the parts that --keep names"
+  with_tool(() => {
+    for best in ["", " --best 3"] {
+      expect run_command("{shop} --keep wheel2=73{best}")
+        == CommandResult { exit_code: 1, stderr: "{message}\n" }
+      expect run_command("{shop} --keep wheel1=80 --keep pinion1=10 --turns 1:10{best}")
+        == CommandResult { exit_code: 1, stderr: "{message} and the speeds that --turns fixes\n" }
+    }
+  })
+}
+
+test "a kept part outside the limits leaves no train until they're widened" with scenarios {
+  (kept, limit, wider, reason) = each(
+    ("wheel1=56", "60-100", "56-100", "wheel1 is outside --wheels"),
+    ("pinion1=9", "6,7,8,10,12", "6,7,8,9,10,12", "pinion1 isn't among --pinions"),
+  )
+  message = "geartrain: nothing fits pair 1, since --keep {reason} {limit}\n"
+  with_tool(() => {
+    expect run_command("{shop} --keep {kept}") == CommandResult { exit_code: 1, stderr: message }
+    expect run_command("{shop.replace(limit, wider)} --keep {kept}").exit_code == 0
+  })
+}
+
 fn expect_refusal(arguments: Str, message: Str) {
   expect run_command(arguments)
     == CommandResult { exit_code: 2, stderr: "geartrain: {message} (see --help)\n" }
@@ -158,6 +250,12 @@ test "exits with 2 for a mistake in the command" with scenarios {
     expect_refusal("{shop} --best 5 --best 5", "--best was given twice")
     expect_refusal("{shop} --best 5 --by size --by spread", "--by was given twice")
     expect_refusal("{shop} --turns 4:60", "--turns names pair 4, but --pairs is 3")
+    expect_refusal("{shop} --keep wheel4=80", "--keep names wheel4, but --pairs is 3")
+    expect_refusal("{shop} --keep pinion2=10 --keep pinion2=10", "--keep names pinion2 twice")
+    expect_refusal(
+      "{shop} --keep distance1=6",
+      "--keep must be a wheel or a pinion and its teeth, such as wheel1=80 or pinion3=7",
+    )
     expect_refusal("--beats 1 --beats 2 {one_pair}", "--beats was given twice")
     expect_refusal(
       "--beats 18,000 {one_pair}",

@@ -1,6 +1,7 @@
 // The command line, and the request that it stands for.
 import cli
 import ./fraction { Fraction }
+import ./kept { Kept, Part }
 import ./measure { Measure }
 import ./notation { count_in, whole_in }
 import ./pair { Distances, Limits }
@@ -18,6 +19,10 @@ import ./train { Request }
 // --turns keeps only the trains in which that pair's pinion turns exactly RATE times an hour. Give
 // it once for each pair whose speed you want to fix.
 //
+// --keep names a part that you already have, as the table heads it, and only the other parts are
+// searched for. Give it once for each such part. A kept part still has to be within its pair's
+// --wheels or --pinions, and fit its --distance.
+//
 // --best prints only the best trains, best first, once the search has ended. --by says what's best,
 // as one to three of these measures. The first decides, and each later one only breaks ties.
 // - pinion: the teeth of the smallest pinion. More is better.
@@ -32,6 +37,7 @@ pub data Options {
   module: List<Positive>,     // the tooth size, such as 0.15
   distance: List<Distances>,  // between centers, in the module's unit, such as 5.5-7
   turns: List<Speed>,         // a pinion's turns per hour, such as 2:60 for a seconds hand
+  keep: List<Kept>,           // a part that you already have, such as wheel1=80 or pinion3=7
   best: Count?,               // print only the N best trains
   measures: Measures?,        // what's best, for --best (default: pinion,spread,size)
 }
@@ -45,6 +51,7 @@ pub Options is cli.Cli {
   module as "--module SIZE",
   distance as "--distance LOW-HIGH",
   turns as "--turns PAIR:RATE",
+  keep as "--keep PART=TEETH",
   best as "--best N",
   measures as "--by LIST"
 }
@@ -125,6 +132,8 @@ pub type Mistake =
   | miscounted(option: Literal, times: Int, pairs: Int)
   | no_such_pair(pair: Int, pairs: Int)
   | pair_named_twice(pair: Int)
+  | no_such_part(part: Part, pairs: Int)
+  | part_named_twice(part: Part)
   | by_without_best
 
 pub Mistake is Shown {
@@ -134,6 +143,8 @@ pub Mistake is Shown {
       :miscounted(option, times, pairs) => "{option} was given {times} times, but --pairs is {pairs}: give it once, or once for each pair"
       :no_such_pair(pair, pairs) => "--turns names pair {pair}, but --pairs is {pairs}"
       :pair_named_twice(pair) => "--turns names pair {pair} twice"
+      :no_such_part(part, pairs) => "--keep names {part.name()}, but --pairs is {pairs}"
+      :part_named_twice(part) => "--keep names {part.name()} twice"
       :by_without_best => "--by needs --best"
     }
   }
@@ -141,13 +152,23 @@ pub Mistake is Shown {
 
 // Whether the options go together.
 pub spec fn Options.is_complete(self) -> Bool {
-  @has_all_limits() and @names_pairs_once() and (@measures is none or @best is not none)
+  @has_all_limits()
+    and @names_pairs_once()
+    and @names_parts_once()
+    and (@measures is none or @best is not none)
 }
 
 // Whether each speed is for a pair that exists, and that has no other speed.
 spec fn Options.names_pairs_once(self) -> Bool {
   every at, speed in @turns {
     speed.pair <= @pairs.value and every earlier in @turns[..at] { earlier.pair != speed.pair }
+  }
+}
+
+// Whether each kept part exists, and is named just once.
+spec fn Options.names_parts_once(self) -> Bool {
+  every at, kept in @keep {
+    kept.part.pair <= @pairs.value and every earlier in @keep[..at] { earlier.part != kept.part }
   }
 }
 
@@ -169,7 +190,15 @@ pub spec fn Options.asks_for(self, request: Request) -> Bool {
         and given_for(at, @pinions)?.counts == limits.pinions
         and given_for(at, @module) == limits.module
         and given_for(at, @distance) == limits.distances
+        and @keeps(Part { gear: :wheel, pair: at + 1 }, limits.kept_wheel)
+        and @keeps(Part { gear: :pinion, pair: at + 1 }, limits.kept_pinion)
     }
+}
+
+// Whether --keep gives the part these teeth, or doesn't name it if they're none.
+spec fn Options.keeps(self, part: Part, teeth: Teeth?) -> Bool {
+  count = teeth else return every kept in @keep { kept.part != part }
+  @keep.has(Kept { part, teeth: count })
 }
 
 // Whether there's a ranking just if --best was given, with the measures of --by or else the
@@ -189,10 +218,11 @@ spec fn given_for<T: Exact>(at: Int, values: [T]) -> T? {
 }
 
 pub fn Options.request(self) -> Request {
-  claim succeeds == (@has_all_limits() and @names_pairs_once())
+  claim succeeds == (@has_all_limits() and @names_pairs_once() and @names_parts_once())
   claim if succeeds { @asks_for(result) }
 
   @check_turns()
+  @check_keep()
   var pairs = List<Limits>()
   for at in 0..@pairs.value {
     invariant at == 0 or @has_all_limits()
@@ -202,6 +232,8 @@ pub fn Options.request(self) -> Request {
       pinions: @for_pair(at, "--pinions", @pinions).counts,
       module: @for_pair(at, "--module", @module),
       distances: @for_pair(at, "--distance", @distance),
+      kept_wheel: @kept_teeth(Part { gear: :wheel, pair: at + 1 }),
+      kept_pinion: @kept_teeth(Part { gear: :pinion, pair: at + 1 }),
     })
   }
 
@@ -230,6 +262,21 @@ fn Options.check_turns(self) {
       fail Mistake.pair_named_twice(speed.pair)
     }
   }
+}
+
+fn Options.check_keep(self) {
+  claim succeeds == @names_parts_once()
+
+  for at, kept in @keep {
+    if kept.part.pair > @pairs.value { fail Mistake.no_such_part(kept.part, @pairs.value) }
+    if @keep[..at].any(earlier => earlier.part == kept.part) {
+      fail Mistake.part_named_twice(kept.part)
+    }
+  }
+}
+
+fn Options.kept_teeth(self, part: Part) -> Teeth? {
+  @keep.first_where(kept => kept.part == part)?.teeth
 }
 
 fn Options.for_pair<T: Copy>(self, at: Int, option: Literal, values: [T]) -> T {

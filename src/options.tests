@@ -94,6 +94,32 @@ test "a speed for a pair that's missing, or has one already, is refused" {
     == "--turns names pair 1 twice"
 }
 
+test "each kept part goes to its own pair, in any order" {
+  pairs = request_of("{valid} --keep pinion2=8 --keep wheel01=080 --keep wheel2=75").pairs
+  expect pairs.map(pair => pair.kept_wheel) == [80, 75]
+  expect pairs.map(pair => pair.kept_pinion) == [none, 8]
+}
+
+test "a malformed kept part is refused" {
+  bad_parts = ["", "1", "wheel", "Wheel1", "wheels1", "distance1", "wheelpinion1", "wheel1,wheel2"]
+  bad_counts = ["", "0", "+1", "-1", "1.0", "1e0", "1,2", "1-2", "1=1", "9223372036854775808"]
+  values = bad_parts.map(part => "{part}=8")
+    + bad_counts.map(count => "pinion{count}=8")
+    + bad_counts.map(count => "wheel1={count}")
+  for bad in values + ["", "wheel1", "wheel1:80"] {
+    expect refusal("--pairs 2", "--pairs 2 --keep={bad}")
+      == "--keep must be a wheel or a pinion and its teeth, such as wheel1=80 or pinion3=7"
+  }
+}
+
+test "a kept part that's missing, or named twice, is refused" {
+  expect refusal("--pairs 2", "--pairs 2 --keep pinion3=8")
+    == "--keep names pinion3, but --pairs is 2"
+  again = each("wheel1=80", "wheel01=81")
+  expect refusal("--pairs 2", "--pairs 2 --keep wheel1=80 --keep pinion1=8 --keep {again}")
+    == "--keep names wheel1 twice"
+}
+
 fn ranking_of(more: Str) -> Ranking? {
   cli.parse<Options>("geartrain", "{valid} {more}".words().list()).ranking()
 }

@@ -28,7 +28,7 @@ expect_exit 2 --beats 18000 $shop
 expect_text err '--pairs is needed'
 
 expect_exit 0 --help
-for option in '--distance LOW-HIGH' '--turns PAIR:RATE' '--best N' '--by LIST'; do
+for option in '--distance LOW-HIGH' '--turns PAIR:RATE' '--keep PART=TEETH' '--best N' '--by LIST'; do
   expect_text out "$option"
 done
 
