@@ -311,6 +311,10 @@ fn model_row(pairs: [Drawn], train: Train) -> List<Text> {
   cells
 }
 
+fn rows_of(outcome: CommandResult) -> List<List<Text>> {
+  outcome.stdout.lines()[1..].map(line => line.words().map(word => "{word}"))
+}
+
 // This covers what no proof does: that each argument reaches its own option, in the order given.
 test "the command agrees with trying every train" (
   drawn: [Drawn; 3],
@@ -329,9 +333,41 @@ test "the command agrees with trying every train" (
     if trains.is_empty() {
       expect outcome.exit_code == 1 and outcome.stdout == ""
     } else {
-      rows = outcome.stdout.lines()[1..].map(line => line.words().map(word => "{word}"))
-      expect rows == trains.map(train => model_row(pairs, train))
+      expect rows_of(outcome) == trains.map(train => model_row(pairs, train))
       expect outcome.exit_code == 0 and outcome.stderr == "{trains.size.with_noun("train")}\n"
+    }
+  })
+}
+
+test "with kept parts, the command agrees with trying every train" (
+  drawn: [Drawn; 3],
+  count: PairCount,
+  keepings: [(model.Keeping, model.Keeping); 3],
+  first_speed: model.Fixing,
+) with scenarios {
+  pairs = drawn[..count]
+  (above, below) = model.sample_rate(pairs, 1)
+  parts = model.kept_parts(pairs, keepings)
+  speeds = model.fixed_speeds(pairs, [first_speed, :free, :free])
+  trains = model.trains_with_rate(above, below, 1, pairs)
+    .filter(train => model.has_parts(train, parts) and model.turns_at(train, speeds))
+
+  var arguments =
+    "--beats {above}/{below} --escape 1 --pairs {count} {limit_arguments(pairs, :pair_by_pair)}"
+  for (name, teeth) in parts { arguments.add(" --keep {name}={teeth}") }
+  for speed in speeds {
+    arguments.add(" --turns {speed.pair}:{speed.above}/{speed.below}")
+  }
+
+  with_tool(() => {
+    (listed, ranked) = (run_command(arguments), run_command("{arguments} --best 1 --by size"))
+    if model.ranked(trains, ["size"], pairs).first() is some(best) {
+      expect listed.exit_code == 0 and ranked.exit_code == 0
+      expect rows_of(listed) == trains.map(train => model_row(pairs, train))
+      expect rows_of(ranked).map(row => copy row[..3 * count]) == [model_row(pairs, best)]
+      expect ranked.stderr == "1 of {trains.size.with_noun("train")}\n"
+    } else {
+      expect listed.exit_code == 1 and listed.stdout == "" and ranked == listed
     }
   })
 }

@@ -88,6 +88,35 @@ pub fn turns_at(train: Train, speeds: [Fixed]) -> Bool {
   })
 }
 
+// Whether a part is searched for, kept as the sample's, or kept with a tooth more, which may put it
+// outside its limits.
+pub type Keeping = lost | as_sample | one_more
+
+// Returns each kept part's name and teeth, from the last pair to the first. `keepings` has a
+// wheel's and then a pinion's for each pair.
+pub fn kept_parts(pairs: [Drawn], keepings: [(Keeping, Keeping)]) -> List<(Text, Int)> {
+  var parts = List<(Text, Int)>()
+  for at, pair in reverse pairs {
+    (wheel, pinion) = keepings[at]
+    if wheel is not :lost {
+      parts.push(("wheel{at + 1}", pair.wheel * 2 + Int(wheel is :one_more)))
+    }
+
+    if pinion is not :lost {
+      parts.push(("pinion{at + 1}", pair.pinion + Int(pinion is :one_more)))
+    }
+  }
+
+  parts
+}
+
+pub fn has_parts(train: Train, parts: [(Text, Int)]) -> Bool {
+  var own = List<(Text, Int)>()
+  for at, wheel in train.wheels { own.push(("wheel{at + 1}", wheel)) }
+  for at, pinion in train.pinions { own.push(("pinion{at + 1}", pinion)) }
+  parts.all(part => own.has(part))
+}
+
 // Returns a measure as a numerator and a denominator.
 pub fn measure_of(name: Str, pairs: [Drawn], train: Train) -> (Int, Int) {
   // Every pinion divides 60, so these ratios are whole numbers of sixtieths.

@@ -149,3 +149,15 @@ test "speeds that leave one train find it quickly" {
 test "a last stage that has no train is found out before the others are searched" {
   expect trains("{298 * 2}{"0".repeat(19)}", 15, wide_pairs(20), "19:1{"0".repeat(19)}") == []
 }
+
+// There are 11^20 sets of pinions here, so this ends only if kept parts aren't searched for.
+test "a lost arbor is found at once, wherever it is in a long train" {
+  lost = each(0, 9, 18)
+  var pairs = wide_pairs(20).map(free => Limits { ..free, kept_wheel: 100, kept_pinion: 10 })
+  pairs[lost].kept_pinion = none
+  pairs[lost + 1].kept_wheel = none
+  expect trains(wide_rate, 15, pairs)
+      .map(train => "{train.pinions[lost]}:{train.wheels[lost + 1]}")
+      .join(" ")
+    == "6:60 7:70 8:80 9:90 10:100 11:110 12:120 13:130 14:140 15:150"
+}
