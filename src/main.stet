@@ -29,6 +29,13 @@ fn main() -> u8 {
     == any cli.read<Options>(_, _, _, _, _) returned given { given.is_complete() }
   claim every answer(_, _) returned code { result == code }
 
+  // A train that's listed meets the request, and so has each part that was kept.
+  claim before answer(request, _) {
+    last cli.read<Options>(_, _, _, _, _) returned given and every train: Train {
+      if request.is_met_by(train) { given.has_parts_in(train) }
+    }
+  }
+
   // A mistake in the command is refused, and is never passed off as "no train works".
   claim if answer never called { result == 2 }
 

@@ -8,7 +8,7 @@ import ./pair { Distances, Limits }
 import ./ranking { Ranking }
 import ./speed { Speed }
 import ./teeth { Span, Teeth, read_teeth }
-import ./train { Request }
+import ./train { Request, Train }
 
 // Lists the gear trains that give a watch an exact beat rate.
 //
@@ -201,6 +201,19 @@ spec fn Options.keeps(self, part: Part, teeth: Teeth?) -> Bool {
   @keep.has(Kept { part, teeth: count })
 }
 
+pub spec fn Options.has_parts_in(self, train: Train) -> Bool {
+  every kept in @keep { kept.is_in(train) }
+}
+
+// Whether the train would meet the request if no part were kept.
+spec fn works_from_scratch(request: Request, train: Train) -> Bool {
+  request.is_timed_by(train) and every at, limits in request.pairs {
+    limits.wheels.has(train.wheels[at])
+      and limits.pinions.has(train.pinions[at])
+      and limits.is_in_reach(train.wheels[at] + train.pinions[at])
+  }
+}
+
 // Whether there's a ranking just if --best was given, with the measures of --by or else the
 // default.
 pub spec fn Options.ranks_by(self, ranking: Ranking?) -> Bool {
@@ -220,6 +233,14 @@ spec fn given_for<T: Exact>(at: Int, values: [T]) -> T? {
 pub fn Options.request(self) -> Request {
   claim succeeds == (@has_all_limits() and @names_pairs_once() and @names_parts_once())
   claim if succeeds { @asks_for(result) }
+
+  // Each train has every kept part. Keeping a part loses no train that has it, and lets in none
+  // that breaks a limit.
+  claim if succeeds {
+    every train: Train {
+      result.is_met_by(train) == (works_from_scratch(result, train) and @has_parts_in(train))
+    }
+  }
 
   @check_turns()
   @check_keep()
