@@ -30,3 +30,8 @@ LC_ALL=C awk 'NR > 1 {
 [ "$(cat err)" = '655,230 of 655,230 trains' ]
 LC_ALL=C awk 'NR > 1 { $16 = $3 + $6 + $9 + $12 + $15; print }' out | LC_ALL=C sort -s -n -k16,16 > expected
 sed 1d best | tr -s ' ' | cmp - expected
+
+# Keeping two parts leaves just the rows that have them, in the same order.
+"$PROGRAM" --beats 1800000 --escape 15 --pairs 5 --wheels 60-100 --pinions 6,7,8,10,12 \
+  --module 0.15 --distance 5-8 --keep wheel5=70 --keep pinion2=8 > kept 2> err
+LC_ALL=C awk 'NR == 1 || ($13 == 70 && $5 == 8)' out | cmp - kept
