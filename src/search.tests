@@ -161,3 +161,15 @@ test "a lost arbor is found at once, wherever it is in a long train" {
       .join(" ")
     == "6:60 7:70 8:80 9:90 10:100 11:110 12:120 13:130 14:140 15:150"
 }
+
+// A miscounted part is likely to be like this. No pinion is a multiple of 73, and no wheel of 151.
+test "a kept part with a prime that no gear cancels is settled at once" {
+  var pairs = wide_pairs(20)
+  if each(true, false) {
+    pairs[19].kept_wheel = 73
+  } else {
+    pairs[19] = Limits { ..limits(span(40, 150), [8, 151], "0.1", "0", "99"), kept_pinion: 151 }
+  }
+
+  expect trains(wide_rate, 15, pairs) == []
+}

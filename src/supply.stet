@@ -1,12 +1,13 @@
 // A quick test that rules out a whole stage, by the factors of its gear ratio.
 //
 // The wheels have to supply the factors above the ratio's line, and the pinions those below it. One
-// gear supplies no more than the least common multiple of all the counts that it could have.
+// gear supplies no more than the least common multiple of all the counts that it could have. A gear
+// with just one count, such as a kept part, brings factors that the other side has to supply too.
 import big { Integer }
 import ./fraction { Fraction }
 import ./pair { Choice }
 import ./reach
-import ./teeth { Teeth, product_from }
+import ./teeth { Span, Teeth, fits_from, product_from }
 import ./train { Train, is_ratio }
 
 // A wider range of wheels is left to the search, since its common multiple is slow to work out.
@@ -26,34 +27,48 @@ pub fn has_factors_for(ratio: Fraction, menu: [List<Choice>]) -> Bool {
     if is_ratio(train.wheels, train.pinions, ratio) and is_on_offer(train, menu) { result }
   }
 
-  (above, below) = (ratio.numerator, ratio.denominator)
-  pinions = menu.map(choices => choices.map(choice => choice.pinion))
-  if not could_balance(pinions, above, below) { return false }
-  wheels = wheel_counts(menu) else return true
-  could_balance(wheels, below, above)
-}
-
-// Returns the counts that each wheel could have, or none if a range is empty or too wide.
-fn wheel_counts(menu: [List<Choice>]) -> List<List<Teeth>>? {
-  claim every train: Train {
-    if result is some(gears) and is_on_offer(train, menu) { is_picked_from(train.wheels, gears, 0) }
-  }
-
-  var gears = List<List<Teeth>>()
+  var wheel_spans = List<Span>(), pinion_spans = List<Span>()
   for at, choices in menu {
-    invariant gears.size == at
+    invariant wheel_spans.size == at and pinion_spans.size == at
     invariant every train: Train {
       if is_on_offer(train, menu) {
-        every i in 0..at { gears[i].has(train.wheels[i]) }
+        every i in 0..at {
+          wheel_spans[i].has(train.wheels[i]) and pinion_spans[i].has(train.pinions[i])
+        }
       }
     }
 
-    span = (try reach.bounds_of(choices)).wheels
-    if span.high - span.low > widest_range { return none }
-    gears.push(span.counts())
+    bounds = reach.bounds_of(choices) else return false
+    wheel_spans.push(bounds.wheels)
+    pinion_spans.push(bounds.pinions)
   }
 
-  gears
+  (above, below) = (ratio.numerator, ratio.denominator)
+  pinions = menu.map(choices => choices.map(choice => choice.pinion))
+  if not could_balance(pinions, above, below, fixed_product(wheel_spans)) { return false }
+  if wheel_spans.any(span => span.high - span.low > widest_range) { return true }
+  wheels = wheel_spans.map(span => span.counts())
+  could_balance(wheels, below, above, fixed_product(pinion_spans))
+}
+
+// Returns the product of the gears that can have just one count.
+fn fixed_product(spans: [Span]) -> Integer {
+  claim result.value() >= 1
+  claim every counts: List<Teeth> {
+    if fits_from(counts, spans, 0) { product_from(counts, 0) % result.value() == 0 }
+  }
+
+  var fixed = Integer.from_int(1)
+  for at, span in reverse spans {
+    invariant fixed.value() >= 1
+    invariant every counts: List<Teeth> {
+      if fits_from(counts, spans, at) { product_from(counts, at) % fixed.value() == 0 }
+    }
+
+    if span.low == span.high { fixed = fixed.mul_int(span.low) }
+  }
+
+  fixed
 }
 
 // Whether there's a count for each gear, and those from position `start` on are among theirs.
@@ -61,11 +76,13 @@ spec fn is_picked_from(counts: [Teeth], gears: [List<Teeth>], start: Int) -> Boo
   counts.size == gears.size and every i, gear in gears { i < start or gear.has(counts[i]) }
 }
 
-// Returns false if `given`, times a count for each gear, is never a multiple of `needed`.
-fn could_balance(gears: [List<Teeth>], given: Integer, needed: Integer) -> Bool {
-  proved require given.value() >= 0 and needed.value() >= 0
+// Returns false if `given`, times a count for each gear, is never a multiple of `needed` times
+// `fixed`.
+fn could_balance(gears: [List<Teeth>], given: Integer, needed: Integer, fixed: Integer) -> Bool {
+  proved require given.value() >= 0 and needed.value() >= 0 and fixed.value() >= 1
   claim every counts: List<Teeth>, other: List<Teeth> {
     if is_picked_from(counts, gears, 0)
+        and product_from(other, 0) % fixed.value() == 0
         and product_from(counts, 0) * given.value() == needed.value() * product_from(other, 0) {
       result
     }
@@ -73,15 +90,18 @@ fn could_balance(gears: [List<Teeth>], given: Integer, needed: Integer) -> Bool 
 
   supply = supply_of(gears)
   most = supply.mul(given)
+  demand = needed.mul(fixed)
   prove every counts: List<Teeth>, other: List<Teeth> {
     if is_picked_from(counts, gears, 0)
+        and product_from(other, 0) % fixed.value() == 0
         and product_from(counts, 0) * given.value() == needed.value() * product_from(other, 0) {
       most.value()
-        == supply.value() / product_from(counts, 0) * product_from(other, 0) * needed.value()
+        == supply.value() / product_from(counts, 0) * (product_from(other, 0) / fixed.value())
+          * demand.value()
     }
   }
 
-  division = most.div_rem_floor(needed) else return most.is_zero()
+  division = most.div_rem_floor(demand) else return most.is_zero()
   division.remainder.is_zero()
 }
 
