@@ -74,7 +74,9 @@ pub proof fn ratio_reads_back(above: Int, below: Int) {
   require above >= 0, below > 0
   claim number_in(decimal(above) + "/" + decimal(below)) == Ratio { above, below }
 
-  // Each side of the slash reads back by itself.
+  // What's before the slash reads back by itself.
   decimal_back(above)
+
+  // So does what's after it.
   decimal_back(below)
 }

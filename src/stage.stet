@@ -59,6 +59,7 @@ pub fn stages_of(request: Request, menu: [List<Choice>]) -> List<Stage> {
   var entering = fraction.whole(1)
   speeds = request.speeds.sorted_by(each => each.pair)
   for at, speed in speeds {
+    // The speeds are sorted, so no stage runs backward.
     invariant every later in speeds[at..] { start <= later.pair }
 
     stages.push(stage_between(request, menu, start, entering, speed.pair, speed.turns_per_hour))
