@@ -56,3 +56,55 @@ README.md or NOTES.md names each of these gaps.
   exit code.
 - A full disk, a limit on a file's size, closed output, a reader that waits 35 s, and a pipe that's
   already full, blocking or not. No row was lost without a failing exit, or held back.
+
+## 2027-01-06, of b6d4f77 (a second look, mostly at `--turns` and `--best`)
+I found no wrong answer and no panic. There's one new bug, again of speed. The code hasn't changed,
+so bugs 1 and 2 are still open. Times are taken as above, unless they're of a release.
+
+### Bugs
+**3. With a fixed speed, two stages that each take under a second can take minutes together.**
+
+    tmp/main --beats 18000 --escape 15 --pairs 6 --wheels 40-150 --pinions $(seq -s, 6 40) \
+        --module 0.1 --distance 5-7 --distance 5-7 \
+        --distance 5-5.2 --distance 5-5.2 --distance 5-5.2 --distance 5-5.2 --turns 2:12 --best 3
+
+- Right: 3 of 3,321,216 trains, in seconds. Pairs 1 and 2 alone (`--beats 360`) give 744 trains at
+  once, and pairs 3 to 6 alone (`--beats 1500`) give 4,464 in 0.5 s. The trains are just each of the
+  first with each of the second, which is 5 s of work at README.md's 700,000 a second. Putting the
+  four narrow distances first, with `--turns 4:50`, asks for the same trains with their stages
+  swapped, and takes 8 s.
+- Seen: the right count, after 155 s of silence. A release took 176 s, and 10 s when swapped.
+- With `4-7` for both `5-7`, it didn't end in 280 s, and takes 19 s when swapped. The plain list is
+  slow too: with `5-6` and no `--best`, it takes 77 s, and 7 s when swapped.
+
+### For the owner to decide
+- **The order of the `--turns` options changes the time,** though README.md lets them come in any
+  order. Take `--beats 51590808 --escape 15 --pairs 6 --wheels 40-150 --pinions $(seq -s, 6 20)
+  --module 0.1 --distance 1-12 --best 3`. With `--turns 4:716539/60 --turns 5:716539/5 --turns
+  6:8598468/5`, a release takes 7 s, and with those three reversed, 49 s. I found no case that took
+  minutes, so I don't count it as a bug.
+- **`--turns` makes an absurdly long train much dearer.** `--beats 30 --escape 15 --pairs 1000
+  --wheels 8 --pinions 8 --module 0.1 --distance 0-9` finds its one train in under a second, and in
+  122 s with `--turns 1:1`. README.md names the look ahead's stack as a limit, but I didn't reach it:
+  10,000 pairs of one tooth, with `--turns 9999:1`, ended well, in 2.3 GB. A cap on `--pairs` would
+  settle both.
+- **A long fraction pushes the later columns out from under their headings.** Take `--beats 18000
+  --escape 15 --pairs 3 --wheels 60-100 --pinions 6,7,8,10,12 --distance 5-9 --best 3 --by
+  size,spread`, with the modules `25.4/121`, `25.4/137` and `25.4/163`. A size of 22721189/1228205
+  moves the spread five places right. The cells stay apart, as README.md says.
+
+### What I tried
+- 3,000 random commands of 6 to 14 pairs, in a release, against a separate model that tries every
+  train with exact fractions. Each pair had its own limits, and all but four pairs were kept. They
+  had from no speeds to one on every pair, in any order, gears that slow the train, `--option=value`,
+  names like `wheel01`, and `--best` up to 2^63 - 1. Each had a train by design. The rows, their
+  order, the measures and the counts all agreed.
+- 9,500 random commands of three to six pairs, with wide limits and up to three speeds, for their
+  time alone. All but one ended, or had printed 60,000 rows, within 5 s. That one had printed 20,000.
+- About 80 commands picked to be slow, many compared with their stages or speeds reordered.
+- README.md's figures, which held: about 430,000 trains a second listed, 770,000 ranked, and 470
+  bytes for each of 500,000 rows. Memory stayed under 1 MB while a reader stalled for 200 s.
+- A reader that waits 330 s, with the count in the same pipe; a terminal that's paused, with the
+  program stopped and resumed; four runs that append to one file; and standard error closed or full.
+  No row was lost or torn. A terminal that hangs up gives 101.
+- SIGINT, SIGTERM and SIGHUP while it lists, ranks or waits for a reader. Each ended it at once.
