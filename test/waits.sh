@@ -1,0 +1,20 @@
+#!/bin/sh
+# Runs searches that take a few seconds at most, and would take minutes without their shortcuts.
+set -eu
+
+# Runs the program, and saves what it prints in the files out and err.
+run() {
+  timeout 60 "$PROGRAM" --escape 15 --wheels 40-150 --module 0.1 "$@" > out 2> err ||
+    { echo "$*: exit code $?, where 124 means too slow"; exit 1; }
+}
+
+# The kept wheels are the last ones.
+run --beats 18000000 --pairs 6 --pinions "$(seq -s, 6 16)" --distance 2-9 \
+  --keep wheel4=121 --keep wheel5=143 --keep wheel6=91 --best 3
+[ "$(cat err)" = '3 of 5,400 trains' ]
+diff - out <<'END'
+wheel1  pinion1  distance1   wheel2  pinion2  distance2   wheel3  pinion3  distance3   wheel4  pinion4  distance4   wheel5  pinion5  distance5   wheel6  pinion6  distance6   pinion      spread      size
+100     11       5.55        100     11       5.55        120     13       6.65        121     13       6.7         143     14       7.85        91      11       5.1         11          121/98      37.4
+100     11       5.55        120     13       6.65        100     11       5.55        121     13       6.7         143     14       7.85        91      11       5.1         11          121/98      37.4
+120     13       6.65        100     11       5.55        100     11       5.55        121     13       6.7         143     14       7.85        91      11       5.1         11          121/98      37.4
+END
