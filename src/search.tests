@@ -173,3 +173,25 @@ test "a kept part with a prime that no gear cancels is settled at once" {
 
   expect trains(wide_rate, 15, pairs) == []
 }
+
+// The wheels of `wide_pairs`, each of which fits a pinion of 10.
+type WideWheel = Int where 40 <= it <= 150
+
+fn pairs_with_tens(count: Size) -> List<Limits> {
+  wide_pairs(count).map(free => Limits { ..free, kept_pinion: 10 })
+}
+
+// Returns `times` the ratio of these wheels, if each drives a pinion of 10.
+fn ratio_with_tens(wheels: [Teeth], times: Int = 1) -> Text {
+  "{teeth.product(wheels).mul_int(times)}/1{"0".repeat(wheels.size)}"
+}
+
+// Each lost wheel has to be 97, which is prime. This ends only if the search doesn't try the
+// countless ways to make lost wheels from the kept ones' factors.
+test "lost wheels are found at once, wherever the kept ones sit" (kept: [WideWheel?; 30]) {
+  wheels: List<Teeth> = kept.map(wheel => Teeth(wheel else 97))
+  var pairs = pairs_with_tens(30)
+  for at, wheel in kept { pairs[at].kept_wheel = wheel }
+  expect trains(ratio_with_tens(wheels, times: 30), 15, pairs)
+    == [Train { wheels, pinions: List.filled(30, 10) }]
+}
