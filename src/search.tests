@@ -195,3 +195,11 @@ test "lost wheels are found at once, wherever the kept ones sit" (kept: [WideWhe
   expect trains(ratio_with_tens(wheels, times: 30), 15, pairs)
     == [Train { wheels, pinions: List.filled(30, 10) }]
 }
+
+// The first 12 wheels have to be 97, and mustn't be made from the factors of the later ones.
+test "speeds in falling order find their train at once" {
+  wheels: List<Teeth> = List.filled(12, Teeth(97)) + List.filled(12, Teeth(120))
+  speeds = List.filled_by(13, at => "{24 - at}:{ratio_with_tens(wheels[..24 - at])}")
+  expect trains(ratio_with_tens(wheels, times: 30), 15, pairs_with_tens(24), speeds.join(" "))
+    == [Train { wheels, pinions: List.filled(24, 10) }]
+}

@@ -1,5 +1,5 @@
 #!/bin/sh
-# Runs searches that take a few seconds at most, and would take minutes without their shortcuts.
+# Runs searches that take a few seconds at most, and far longer without their shortcuts.
 set -eu
 
 # Runs the program, and saves what it prints in the files out and err.
@@ -17,4 +17,15 @@ wheel1  pinion1  distance1   wheel2  pinion2  distance2   wheel3  pinion3  dista
 100     11       5.55        100     11       5.55        120     13       6.65        121     13       6.7         143     14       7.85        91      11       5.1         11          121/98      37.4
 100     11       5.55        120     13       6.65        100     11       5.55        121     13       6.7         143     14       7.85        91      11       5.1         11          121/98      37.4
 120     13       6.65        100     11       5.55        100     11       5.55        121     13       6.7         143     14       7.85        91      11       5.1         11          121/98      37.4
+END
+
+# The speeds are in falling order.
+run --beats 51590808 --pairs 6 --pinions "$(seq -s, 6 12)" --distance 1-12 \
+  --turns 6:8598468/5 --turns 5:716539/5 --turns 4:716539/60 --best 3
+[ "$(cat err)" = '3 of 757,344 trains' ]
+diff - out <<'END'
+wheel1  pinion1  distance1   wheel2  pinion2  distance2   wheel3  pinion3  distance3   wheel4  pinion4  distance4   wheel5  pinion5  distance5   wheel6  pinion6  distance6   pinion      spread      size
+83      9        4.6         89      9        4.9         97      10       5.35        135     10       7.25        108     9        5.85        108     9        5.85        9           243/166     33.8
+83      9        4.6         89      9        4.9         135     10       7.25        97      10       5.35        108     9        5.85        108     9        5.85        9           243/166     33.8
+89      9        4.9         83      9        4.6         97      10       5.35        135     10       7.25        108     9        5.85        108     9        5.85        9           243/166     33.8
 END
