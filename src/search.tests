@@ -203,3 +203,18 @@ test "speeds in falling order find their train at once" {
   expect trains(ratio_with_tens(wheels, times: 30), 15, pairs_with_tens(24), speeds.join(" "))
     == [Train { wheels, pinions: List.filled(24, 10) }]
 }
+
+// Each later pair is drawn as its wheel, and a number that places its speed among the others.
+test "speeds find their train at once, in whatever order they're given" (
+  later: [(WideWheel, u8); 12],
+) {
+  var wheels = List.filled(12, Teeth(97)), speeds = List<(u8, Text)>()
+  for (wheel, place) in later {
+    speeds.push((place, "{wheels.size}:{ratio_with_tens(wheels)}"))
+    wheels.push(wheel)
+  }
+
+  turns = speeds.sorted().map(((_, speed)) => speed).join(" ")
+  expect trains(ratio_with_tens(wheels, times: 30), 15, pairs_with_tens(24), turns)
+    == [Train { wheels, pinions: List.filled(24, 10) }]
+}
