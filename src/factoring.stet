@@ -3,7 +3,8 @@
 // The search is depth first, and keeps its own stack so that it can hand out one answer at a time.
 // It tries a wheel only if that divides what's left of the product, and leaves a quotient that the
 // later wheels are neither too small nor too large to make. Marks can also fix the product of the
-// last few wheels.
+// last few wheels. It gives up on a wheel that takes a factor which the later ones are sure to
+// need.
 import big { Integer }
 import ./fraction
 import ./teeth { Span, Teeth, comes_before, fits_from, product_from }
@@ -18,11 +19,20 @@ type Branch { chosen: List<Teeth>, rest: Integer }
 // The wheels from position `at` on have to multiply to `rest`.
 pub data Mark { at: Size, rest: Integer }
 
-// `least[i]` and `most[i]` bound the product of the wheels from position i on.
-type Spans { all: List<Span>, marks: List<Mark>, least: List<Integer>, most: List<Integer> }
+// `least[i]` and `most[i]` bound the product of the wheels from position i on, and `needed[i]`
+// divides it.
+type Spans {
+  all: List<Span>,
+  marks: List<Mark>,
+  least: List<Integer>,
+  most: List<Integer>,
+  needed: List<Integer>,
+}
   claim are_sound(@marks, @all)
   claim @least.size == @all.size + 1 and @most.size == @all.size + 1
   claim every i in 0..=@all.size { are_bounds(@least[i], @most[i], @all, @marks, i) }
+  claim @needed.size == @all.size + 1
+  claim every i, factor in @needed { is_needed(factor, @all, @marks, i) }
 
 pub spec fn is_factoring(wheels: [Teeth], product: Int, spans: [Span], marks: [Mark]) -> Bool {
   fits_from(wheels, spans, 0)
@@ -45,6 +55,14 @@ spec fn are_bounds(least: Integer, most: Integer, spans: [Span], marks: [Mark], 
   least.value() >= 1 and most.value() >= 1 and every wheels: List<Teeth> {
     if fits_from(wheels, spans, at) and meets_from(wheels, marks, at) {
       least.value() <= product_from(wheels, at) <= most.value()
+    }
+  }
+}
+
+spec fn is_needed(factor: Integer, spans: [Span], marks: [Mark], at: Int) -> Bool {
+  factor.value() >= 1 and every wheels: List<Teeth> {
+    if fits_from(wheels, spans, at) and meets_from(wheels, marks, at) {
+      product_from(wheels, at) % factor.value() == 0
     }
   }
 }
@@ -93,7 +111,7 @@ pub Factorings is Iterator {
       invariant @work_left() <= (old self).work_left()
       invariant every wheels: List<Teeth> { @pending(wheels) == (old self).pending(wheels) }
 
-      if not branch.could_meet(@spans.marks) { continue }
+      if not @spans.could_finish(branch) { continue }
       if branch.chosen.size < @spans.all.size {
         @spans.split(branch, edit @branches)
       } else if branch.rest.to_int() == 1 {
@@ -122,34 +140,44 @@ fn Spans.new(spans: [Span], marks: [Mark]) -> Spans {
     }
   }
 
-  Spans { all: copy spans, marks: copy marks, least, most }
+  Spans { all: copy spans, marks: copy marks, least, most, needed: needed_factors(spans, marks) }
+}
+
+// Returns what the wheels from each position on are sure to multiply in: the nearest mark's
+// product, and each wheel before that mark that can have just one count, such as a kept one.
+fn needed_factors(spans: [Span], marks: [Mark]) -> List<Integer> {
+  proved require are_sound(marks, spans)
+  claim result.size == spans.size + 1
+  claim every i, factor in result { is_needed(factor, spans, marks, i) }
+
+  var needed = List.filled(spans.size + 1, Integer.from_int(1))
+  for at, span in reverse spans {
+    invariant every i in at..=spans.size { is_needed(needed[i], spans, marks, i) }
+
+    if marks.first_where(mark => mark.at == at) is some(mark) {
+      needed[at] = mark.rest
+    } else if span.low == span.high {
+      needed[at] = needed[at + 1].mul_int(span.low)
+    } else {
+      needed[at] = needed[at + 1]
+    }
+  }
+
+  needed
 }
 
 // Returns false if the branch misses a mark that it has reached, or has used a factor that the
-// wheels past a later mark need.
-fn Branch.could_meet(self, marks: [Mark]) -> Bool {
-  proved require every mark in marks { mark.rest.value() >= 1 }
-  claim if result { @meets_here(marks) }
+// later wheels need.
+fn Spans.could_finish(self, branch: Branch) -> Bool {
+  require branch.chosen.size <= @all.size
+  claim if result { branch.meets_here(@marks) }
   claim every wheels: List<Teeth> {
-    if (every mark in marks { mark.at <= wheels.size })
-        and product_from(wheels, @chosen.size) == @rest.value()
-        and meets_from(wheels, marks, @chosen.size) {
-      result
-    }
+    if branch.leads_to(wheels, self) { result }
   }
 
-  at = @chosen.size
-  if marks.any(mark => mark.at == at and mark.rest.compare(@rest) != 0) { return false }
-  next = marks.first_where(mark => mark.at > at) else return true
-  prove every wheels: List<Teeth> {
-    if next.at <= wheels.size {
-      product_from(wheels, at) % product_from(wheels, next.at) == 0
-    }
-  } by {
-    teeth.product_splits(wheels, at, next.at)
-  }
-
-  fraction.whole_quotient(@rest, next.rest) is not none
+  at = branch.chosen.size
+  if @marks.any(mark => mark.at == at and mark.rest.compare(branch.rest) != 0) { return false }
+  @needed[at].to_int() == 1 or fraction.whole_quotient(branch.rest, @needed[at]) is not none
 }
 
 spec fn Branch.meets_here(self, marks: [Mark]) -> Bool {
