@@ -218,3 +218,18 @@ test "speeds find their train at once, in whatever order they're given" (
   expect trains(ratio_with_tens(wheels, times: 30), 15, pairs_with_tens(24), turns)
     == [Train { wheels, pinions: List.filled(24, 10) }]
 }
+
+type Combined = Int where 4000 <= it <= 5000
+
+// Each stage has a ratio of 1, so a loose one's wheel matches its pinion. The narrow one has
+// 100,000 sets of pinions or so, and works only if its second pair is its first upside down. This
+// ends only if those sets aren't tried again for each set before them.
+test "a stage with few trains is quick, wherever it comes" (combined: Combined) {
+  narrow = [span(1, 25), span(1, combined)].map(pinions => {
+    limits(span(1, combined), pinions.counts(), "2", "{combined}", "{combined}")
+  })
+
+  loose = List.filled(2, limits(span(1, 30), span(1, 30).counts(), "1", "0", "99"))
+  (at, turns) = each((0, "2:1 3:1"), (1, "1:1 3:1"), (2, "1:1 2:1"))
+  expect trains("30", 15, loose[..at] + narrow + loose[at..], turns).size == 30 * 30 * 25
+}
