@@ -92,7 +92,7 @@ pub Search is Iterator {
       proof @menu.stages_accept(@stages, plan)
       if not stage.could_start_with(edit @stages, plan.chosen) { continue }
       if plan.chosen.size < @menu.choices.size {
-        @menu.split(plan, edit @plans)
+        @menu.split(plan, stage.choices_after(@stages, @menu.choices, plan.chosen), edit @plans)
       } else {
         @batch = @menu.batch_for(plan)
       }
@@ -100,9 +100,18 @@ pub Search is Iterator {
   }
 }
 
-// Pushes a plan for each choice of the next pair, with the smallest pinion on top.
-fn Menu.split(self, plan: Plan, edit plans: List<Plan>) {
+// Pushes a plan for each of these choices for the next pair, with the smallest pinion on top.
+fn Menu.split(self, plan: Plan, choices: [Choice], edit plans: List<Plan>) {
   require plan.chosen.size < @choices.size
+  proved require stage.is_selection(choices, @choices[plan.chosen.size])
+  proved require every train: Train {
+    if plan.leads_to(train, @request) {
+      any choice in choices {
+        choice.offers(train.wheels[plan.chosen.size], train.pinions[plan.chosen.size])
+      }
+    }
+  }
+
   proved require has_first_on_top(plans) and is_before_all(plan.pinions(), plans)
   claim has_first_on_top(plans)
   claim every earlier: List<Teeth> {
@@ -120,8 +129,7 @@ fn Menu.split(self, plan: Plan, edit plans: List<Plan>) {
 
   claim @work_in(plans) < @work_in(old plans) + @tree_size(plan.chosen.size)
 
-  at = plan.chosen.size
-  choices = @choices[at]
+  spec at = plan.chosen.size
   for index, choice in reverse choices {
     invariant has_first_on_top(plans)
     invariant every smaller in choices[..index] {

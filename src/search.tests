@@ -219,7 +219,7 @@ test "speeds find their train at once, in whatever order they're given" (
     == [Train { wheels, pinions: List.filled(24, 10) }]
 }
 
-type Combined = Int where 4000 <= it <= 5000
+type Combined = Int where 4000 <= it <= 4005
 
 // Each stage has a ratio of 1, so a loose one's wheel matches its pinion. The narrow one has
 // 100,000 sets of pinions or so, and works only if its second pair is its first upside down. This

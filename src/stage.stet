@@ -5,15 +5,16 @@
 // no fixed speed, the whole train is one stage.
 import ./factoring { Factorings }
 import ./fraction { Fraction }
-import ./pair { Choice }
+import ./pair { Choice, has_rising_pinions }
 import ./reach
 import ./supply
 import ./teeth { Span }
 import ./train { Request, Train, is_ratio, wheel_product }
 
-// This keeps memory from growing with the trains. A stage that needs more has many trains of its
-// own.
-const most_verdicts = 50_000
+// A stage's memory is measured in choices, and is limited so that it doesn't grow with the trains.
+// Only choices that work take any, so a stage that needs more has many trains of its own.
+const most_memory = 600_000
+const memory_per_entry = 10  // for its key and its lists
 
 // `start` is the position of the stage's first pair, and `menu` has the choices for each of its
 // pairs.
@@ -21,21 +22,45 @@ pub type Stage {
   start: Size,
   ratio: Fraction,
   menu: List<List<Choice>>,
-  verdicts: Map<List<Choice>, Bool> = Map(),  // what `works_with` has answered
+  tried: Map<List<Choice>, Tried> = Map(),  // by the choices for the pairs before
+  memory: Int = 0,                          // how much `tried` takes
+  depth: Size,                              // how many of the pairs `tried` has room for
 }
-  claim every chosen, works in @verdicts {
-    works or every part: Train {
-      not (is_ratio(part.wheels, part.pinions, @ratio) and follows(part, chosen, @menu))
+  claim every before, tried in @tried { tried.is_sound(before, @ratio, @menu) }
+
+// A pair's first `count` choices have been tried, and `working` has those that lead to a train.
+type Tried { count: Size = 0, working: List<Choice> = [] }
+
+spec fn Tried.is_sound(self, before: [Choice], ratio: Fraction, menu: [List<Choice>]) -> Bool {
+  at = before.size
+  at < menu.size
+    and @count <= menu[at].size
+    and is_selection(@working, menu[at][..@count])
+    and every part: Train {
+      if is_ratio(part.wheels, part.pinions, ratio) and follows(part, before, menu) {
+        every choice in menu[at][..@count] {
+          if choice.offers(part.wheels[at], part.pinions[at]) { @working.has(choice) }
+        }
+      }
     }
-  }
+}
+
+// Whether these are some of the choices, and their pinions still rise.
+pub spec fn is_selection(selected: [Choice], choices: [Choice]) -> Bool {
+  selected.size <= choices.size
+    and (has_rising_pinions(selected) or not has_rising_pinions(choices))
+    and every choice in selected { choices.has(choice) }
+}
 
 // Whether the stage has these pairs' choices, and every train with the right speeds has its ratio.
 pub spec fn Stage.belongs_to(self, request: Request, menu: [List<Choice>]) -> Bool {
-  @start + @menu.size <= menu.size
-    and @menu == menu[@start..@start + @menu.size]
-    and every train: Train {
-      if request.is_timed_by(train) { train.has_ratio(@start, @start + @menu.size, @ratio) }
-    }
+  @is_cut_from(menu) and every train: Train {
+    if request.is_timed_by(train) { train.has_ratio(@start, @start + @menu.size, @ratio) }
+  }
+}
+
+pub spec fn Stage.is_cut_from(self, menu: [List<Choice>]) -> Bool {
+  @start + @menu.size <= menu.size and @menu == menu[@start..@start + @menu.size]
 }
 
 // Whether each of the train's first few pairs is the one chosen, and each other is on the menu.
@@ -97,7 +122,7 @@ fn stage_between(
     train.ratio_between(each, start, end, entering, leaving, ratio)
   }
 
-  Stage { start, ratio, menu: copy menu[start..end] }
+  Stage { start, ratio, menu: copy menu[start..end], depth: end - start }
 }
 
 // Returns false if some stage can't work. The quickest tests come first.
@@ -127,7 +152,7 @@ pub fn could_start_with(edit stages: [Stage], chosen: [Choice]) -> Bool {
   edit stage = stages.first_where(each => each.start <= chosen.size <= each.start + each.menu.size)
     else return true
   own = chosen[stage.start..]
-  if stage.start > 0 { return stage.recall(copy own) }
+  if stage.start > 0 { return stage.recall(own) }
 
   // The search goes through the first stage just once, so looking ahead in it would save nothing.
   if own.size < stage.menu.size {
@@ -137,18 +162,78 @@ pub fn could_start_with(edit stages: [Stage], chosen: [Choice]) -> Bool {
   }
 }
 
-// The search comes back to a later stage for each set of pinions before it, with the same
-// questions.
-fn Stage.recall(edit self, take chosen: List<Choice>) -> Bool {
-  proved require chosen.size <= @menu.size
-  claim every part: Train {
-    if @is_met_by(part, old chosen) { result }
+// Returns the choices to try for the pair after these. The search comes back to a later stage for
+// each set of pinions before it, and is then given only the choices that worked the first time.
+pub fn choices_after(stages: [Stage], menu: [List<Choice>], chosen: [Choice]) -> [Choice] {
+  proved require chosen.size < menu.size and every stage in stages { stage.is_cut_from(menu) }
+  claim is_selection(result, menu[chosen.size])
+  claim every train: Train {
+    if follows(train, chosen, menu) and every stage in stages { stage.accepts(train, chosen) } {
+      any choice in result {
+        choice.offers(train.wheels[chosen.size], train.pinions[chosen.size])
+      }
+    }
   }
 
-  if @verdicts.get(chosen) is some(known) { return known }
+  at = chosen.size
+  if stages.first_where(each => each.start <= at < each.start + each.menu.size) is some(stage)
+      and stage.working_after(chosen[stage.start..]) is some(working) {
+    return working
+  }
+
+  menu[at]
+}
+
+// Returns none until all of the next pair's choices have been tried.
+fn Stage.working_after(self, before: [Choice]) -> [Choice]? {
+  tried = try @tried.get(before)
+  if tried.count == @menu[before.size].size { tried.working[..] } else { none }
+}
+
+// Like `works_with`, but it remembers the answer.
+fn Stage.recall(edit self, chosen: [Choice]) -> Bool {
+  proved require chosen.size <= @menu.size
+  claim @is_same_as(old self)
+  claim every part: Train {
+    if @is_met_by(part, chosen) { result }
+  }
+
+  last = chosen.last() else return true
+  before = chosen[..chosen.size - 1]
+
+  // If the choices that work are known, `choices_after` offered no other.
+  if @working_after(before) is not none { return true }
   works = @works_with(chosen)
-  if @verdicts.size < most_verdicts { @verdicts[chosen] = works }
+  if before.size < @depth { @remember(before, last, works) }
   works
+}
+
+fn Stage.remember(edit self, before: [Choice], choice: Choice, works: Bool) {
+  proved require before.size < min(@depth, @menu.size)
+  proved require works or every part: Train { not @is_met_by(part, before + [choice]) }
+  claim @is_same_as(old self)
+
+  edit tried = @tried.get_or_insert(before, Tried {})
+  if @menu[before.size].get(tried.count) != choice { return }
+  if tried.count == 0 { @memory += memory_per_entry }
+  tried.count += 1
+  if works {
+    tried.working.push(choice)
+    @memory += 1
+  }
+
+  if @memory > most_memory { @forget_last_pair() }
+}
+
+// The later a pair is, the more memory its choices take, and the less work it is to try them again.
+fn Stage.forget_last_pair(edit self) {
+  proved require @depth > 0
+  claim @is_same_as(old self)
+
+  @depth -= 1
+  @tried.retain((before, _) => before.size < @depth)
+  @memory = 0
+  for _, tried in @tried { @memory += memory_per_entry + tried.working.size }
 }
 
 // Whether the train's own part meets this stage, after these choices for the train's first few
@@ -173,7 +258,7 @@ pub proof fn accepts_its_trains(
   claim stage.accepts(train, chosen)
 }
 
-// Whether the two differ only in their verdicts.
+// Whether the two differ only in what they remember.
 pub spec fn Stage.is_same_as(self, other: Stage) -> Bool {
   @start == other.start and @ratio == other.ratio and @menu == other.menu
 }
