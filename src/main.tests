@@ -371,3 +371,33 @@ test "with kept parts, the command agrees with trying every train" (
     }
   })
 }
+
+// Each pair has 90 teeth in all, so a wheel of 83 fits only a pinion of 7.
+const even_pinions = "--escape 15 --wheels 40-150 --module 0.2 --distance 9"
+  + " --pinions 6,8,10,12,14,16,18,20,22,24,26,28,30,32,34,36,38,40"
+
+test "a rate that needs a wheel which fits no pinion is settled at once" with scenarios {
+  with_tool(() => {
+    expect run_command("--beats 74700 --pairs 7 {even_pinions}") == CommandResult {
+      exit_code: 1,
+      stderr: "geartrain: no train within these limits gives 74700 beats per hour\n",
+    }
+  })
+}
+
+test "a wheel that fits just one pinion still supplies its prime" with scenarios {
+  listing = """
+    wheel1  pinion1  distance1   wheel2  pinion2  distance2   wheel3  pinion3  distance3
+    83      7        9           80      10       9           50      40       9
+    83      7        9           50      40       9           80      10       9
+    80      10       9           83      7        9           50      40       9
+    80      10       9           50      40       9           83      7        9
+    50      40       9           83      7        9           80      10       9
+    50      40       9           80      10       9           83      7        9
+
+    """
+  with_tool(() => {
+    expect run_command("--beats 24900/7 --pairs 3 {even_pinions},7")
+      == CommandResult { stdout: listing, stderr: "6 trains\n" }
+  })
+}
