@@ -56,6 +56,15 @@ fn too_many(prime: Int, counts: [Teeth], pair_count: Size) -> Integer {
   Integer.from_int(most).pow(pair_count).mul_int(prime)
 }
 
+// Returns a rate for 20 pairs. Twos bring the gear ratio near 5 for each pair, so that it's neither
+// too fast nor too slow.
+fn middling_rate(take above: Integer, take below: Integer) -> Text {
+  middling = Integer.from_int(5).pow(20)
+  while above.compare(below.mul(middling)) < 0 { above = above.mul_int(2) }
+  while above.compare(below.mul(middling)) > 0 { below = below.mul_int(2) }
+  "{above.mul_int(30)}/{below}"
+}
+
 type Gear = wheel | pinion
 type Fewest = Int where 20 <= it <= 60
 type ShopPinion = Int where 6 <= it <= 20
@@ -70,16 +79,10 @@ test "a rate that needs a prime more often than the gears have it is settled at 
   pinions: List<Teeth> = [6, 16, others[0], others[1], others[2]]
   wheels = List.filled_by(41, at => Teeth(fewest + at))
   one = Integer.from_int(1)
-  var above = if lacking is :wheel { too_many(prime, wheels, 20) } else { one }
-  var below = if lacking is :pinion { too_many(prime, pinions, 20) } else { one }
-
-  // Twos bring the gear ratio near 5 for each pair, so that it's neither too fast nor too slow.
-  middling = Integer.from_int(5).pow(20)
-  while above.compare(below.mul(middling)) < 0 { above = above.mul_int(2) }
-  while above.compare(below.mul(middling)) > 0 { below = below.mul_int(2) }
-
+  above = if lacking is :wheel { too_many(prime, wheels, 20) } else { one }
+  below = if lacking is :pinion { too_many(prime, pinions, 20) } else { one }
   pairs = List.filled(20, limits(span(fewest, fewest + 40), pinions, "1", "0", "99"))
-  expect trains("{above.mul_int(30)}/{below}", 15, pairs) == []
+  expect trains(middling_rate(above, below), 15, pairs) == []
 }
 
 test "a prime that just one wheel has is found, however wide the range" {
@@ -232,4 +235,17 @@ test "a stage with few trains is quick, wherever it comes" (combined: Combined) 
   loose = List.filled(2, limits(span(1, 30), span(1, 30).counts(), "1", "0", "99"))
   (at, turns) = each((0, "2:1 3:1"), (1, "1:1 3:1"), (2, "1:1 2:1"))
   expect trains("30", 15, loose[..at] + narrow + loose[at..], turns).size == 30 * 30 * 25
+}
+
+// The distance is exact, so each pinion fits one wheel. The shop lacks the pinion `gap`, whose
+// wheel is a multiple of the prime, and the rate needs that prime more often than the others have
+// it.
+test "a wheel that fits no pinion supplies no prime" (others: [ShopPinion; 6], gap: ShopPinion) {
+  prime = each(7, 13, 41, 83)
+  combined = 80.round_up(prime) + gap
+  pinions: List<Teeth> =
+    [3, 4, 5, 21, 22] + others.map(count => Teeth(count)).filter(count => count != gap)
+  above = too_many(prime, pinions.map(pinion => Teeth(combined - pinion)), 20)
+  pairs = List.filled(20, limits(span(40, 150), pinions, "2", "{combined}", "{combined}"))
+  expect trains(middling_rate(above, Integer.from_int(1)), 15, pairs) == []
 }
