@@ -47,8 +47,20 @@ pub fn has_factors_for(ratio: Fraction, menu: [List<Choice>]) -> Bool {
   pinions = menu.map(choices => choices.map(choice => choice.pinion))
   if not could_balance(pinions, above, below, fixed_product(wheel_spans)) { return false }
   if wheel_spans.any(span => span.high - span.low > widest_range) { return true }
-  wheels = wheel_spans.map(span => span.counts())
+  wheels = menu.map(choices => fitting_wheels(choices))
   could_balance(wheels, below, above, fixed_product(pinion_spans))
+}
+
+// Returns each wheel that fits some pinion, just once. There may be gaps among them.
+fn fitting_wheels(choices: [Choice]) -> List<Teeth> {
+  claim every wheel: Teeth {
+    result.has(wheel) == any choice in choices { choice.wheels.has(wheel) }
+  }
+
+  bounds = reach.bounds_of(choices) else return []
+  bounds.wheels.counts().filter(wheel => {
+    choices.any(choice => choice.wheels.low <= wheel <= choice.wheels.high)
+  })
 }
 
 // Returns the product of the gears that can have just one count.
