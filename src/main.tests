@@ -401,3 +401,20 @@ test "a wheel that fits just one pinion still supplies its prime" with scenarios
       == CommandResult { stdout: listing, stderr: "6 trains\n" }
   })
 }
+
+const eights = "--beats 30 --escape 15 --wheels 8 --pinions 8 --module 0.1 --distance 0-9"
+const small_shop = "--escape 15 --wheels 60-100 --pinions 6,7,8 --module 0.15 --distance 5-8"
+
+test "a train may have 100 pairs, and no more" with scenarios {
+  with_tool(() => {
+    expect run_command("{eights} --pairs 100").stderr == "1 train\n"
+    expect run_command("--beats 18000 --pairs 100 {small_shop}") == CommandResult {
+      exit_code: 1,
+      stderr: "geartrain: no train within these limits gives 18000 beats per hour\n",
+    }
+
+    for arguments in ["{eights} --pairs 101", "--beats 6 --pairs 18000000 {small_shop}"] {
+      expect_refusal(arguments, "--pairs must be a whole number from 1 to 100")
+    }
+  })
+}
