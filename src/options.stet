@@ -234,6 +234,9 @@ pub fn Options.request(self) -> Request {
   claim succeeds == (@has_all_limits() and @names_pairs_once() and @names_parts_once())
   claim if succeeds { @asks_for(result) }
 
+  // No command can ask for so many pairs that they use up the memory.
+  claim if succeeds { 1 <= result.pairs.size <= 100 }
+
   // Each train has every kept part. Keeping a part loses no train that has it, and lets in none
   // that breaks a limit.
   claim if succeeds {
