@@ -18,6 +18,7 @@
 7. A shortlist has N different trains, or all that work, in rank order. No train that's left off it
    ranks ahead of one on it.
 8. Every train that's listed has each part that I kept, in its place, with exactly those teeth.
+9. A command with more than 100 pairs is refused.
 
 ## Other rules
 - A wheel that's no larger than its pinion is listed if the limits allow it.
@@ -25,16 +26,15 @@
 - A pinion count that's listed twice counts once.
 - The rate and the modules must be above 0, and a distance may be 0. A range that runs backward is a
   mistake in the command.
-- A tooth count, the number of pairs, or the N of `--best`, is a whole number from 1 to 2^63 - 1.
-  Sizes have no other cap, so an absurd one may run silently or use up memory. Memory can grow as
-  the square of the number of pairs: 2,000 pairs may take 250 MB.
+- A tooth count, or the N of `--best`, is a whole number from 1 to 2^63 - 1. Those have no other cap,
+  so an absurd one may run silently or use up memory.
 - A number has no sign, exponent or thousands separator.
 - Giving `--beats`, `--escape`, `--pairs`, `--best` or `--by` twice is a mistake in the command.
 - A speed must be above 0, and its pair must be from 1 to `--pairs`. Naming a pair twice is a
   mistake, even with the same rate. A speed that can't be met, or that contradicts the beat rate, is
   no mistake: no train works.
 - `--keep` names a part in lowercase, with a number from 1 to `--pairs`. That number and the teeth
-  are written like `--pairs`, so `wheel01` is `wheel1`. A malformed value, an unknown part, or a part
+  are written like `--escape`, so `wheel01` is `wheel1`. A malformed value, an unknown part, or a part
   named twice, even with the same teeth, is a mistake.
 - A train works only if it has all my kept parts, so the shortlist and the count cover just those.
   Kept parts that can't give the rate or the speeds, or that break their pair's limits, are no

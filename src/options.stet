@@ -31,7 +31,7 @@ import ./train { Request, Train }
 pub data Options {
   beats: Positive,            // beats per hour, such as 18000
   escape: Count,              // the escape wheel's teeth
-  pairs: Count,               // how many pairs of a wheel and a pinion
+  pairs: PairCount,           // how many pairs of a wheel and a pinion, from 1 to 100
   wheels: List<Span>,         // a wheel's teeth, such as 60-90
   pinions: List<Pinions>,     // the pinions that the shop can cut, such as 7,8,10
   module: List<Positive>,     // the tooth size, such as 0.15
@@ -71,6 +71,29 @@ pub Whole is Shown, FromText {
     claim result?.value == whole_in(text)
 
     Whole { value: try text.parse_digits(10) }
+  }
+}
+
+const most_pairs = 100
+
+// This has its own reader, so that even a count that's too large for an Int is told the limit.
+pub data PairCount { value: Int } where 1 <= value <= most_pairs
+
+pub PairCount is Shown, FromText {
+  misfit = "must be a whole number from 1 to 100"
+
+  fn text(self) -> Text { "{@value}" }
+
+  fn read(text: Str) -> PairCount? {
+    // A count from 1 to 100 is read as written. Anything else is refused.
+    claim if count_in(text) is some(count) and count <= 100 {
+      result?.value == count
+    } else {
+      result is none
+    }
+
+    value = try text.parse_digits(10)
+    if 1 <= value <= most_pairs { PairCount { value } } else { none }
   }
 }
 

@@ -42,7 +42,7 @@ test "an option that's missing, or given for only some pairs, is refused" {
 test "nothing may be zero but a distance" {
   expect refusal("--beats 18000", "--beats 0") == "--beats: must be more than 0"
   expect refusal("--escape 15", "--escape 0") == "--escape: must be 1 or more"
-  expect refusal("--pairs 2", "--pairs 0") == "--pairs: must be 1 or more"
+  expect refusal("--pairs 2", "--pairs 0") == "--pairs must be a whole number from 1 to 100"
   expect refusal("--module 1", "--module 0.0") == "--module: must be more than 0"
 }
 
@@ -56,10 +56,10 @@ test "a bad range or list is refused" {
 }
 
 test "a count of teeth or pairs is plain digits" {
-  (option, count) = each(("--escape", "15"), ("--pairs", "2"))
+  (option, count, hint) =
+    each(("--escape", "15", "such as 3 or 15"), ("--pairs", "2", "from 1 to 100"))
   bad = each("+{count}", "-{count}", "{count}.0", "1e1", "1,000", "", "9223372036854775808")
-  expect refusal("{option} {count}", "{option}={bad}")
-    == "{option} must be a whole number such as 3 or 15"
+  expect refusal("{option} {count}", "{option}={bad}") == "{option} must be a whole number {hint}"
 }
 
 test "speeds may be given for several pairs, in any order" {

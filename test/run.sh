@@ -31,6 +31,7 @@ expect_exit 0 --help
 for option in '--distance LOW-HIGH' '--turns PAIR:RATE' '--keep PART=TEETH' '--best N' '--by LIST'; do
   expect_text out "$option"
 done
+expect_text out 'from 1 to 100'
 
 # A full disk stops a search that would otherwise run for hours, and is never reported as success.
 if [ -c /dev/full ]; then
