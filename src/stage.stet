@@ -215,11 +215,11 @@ fn Stage.remember(edit self, before: [Choice], choice: Choice, works: Bool) {
 
   edit tried = @tried.get_or_insert(before, Tried {})
   if @menu[before.size].get(tried.count) != choice { return }
-  if tried.count == 0 { @memory += memory_per_entry }
+  if tried.count == 0 { add_memory(edit @memory, memory_per_entry) }
   tried.count += 1
   if works {
     tried.working.push(choice)
-    @memory += 1
+    add_memory(edit @memory, 1)
   }
 
   if @memory > most_memory { @forget_last_pair() }
@@ -233,7 +233,13 @@ fn Stage.forget_last_pair(edit self) {
   @depth -= 1
   @tried.retain((before, _) => before.size < @depth)
   @memory = 0
-  for _, tried in @tried { @memory += memory_per_entry + tried.working.size }
+  for _, tried in @tried {
+    add_memory(edit @memory, memory_per_entry + tried.working.size)
+  }
+}
+
+fn add_memory(edit memory: Int, more: Int) {
+  memory = memory.checked_add(more) else panic("the memory that's in use fits in an Int")
 }
 
 // Whether the train's own part meets this stage, after these choices for the train's first few
