@@ -127,7 +127,7 @@ fn Spans.new(spans: [Span], marks: [Mark]) -> Spans {
   proved require are_sound(marks, spans)
   claim result.all == spans and result.marks == marks
 
-  var least = List.filled(spans.size + 1, Integer.from_int(1)), most = copy least
+  var least = blank_products(spans), most = copy least
   for at in reverse 0..spans.size {
     invariant every i in at..=spans.size { are_bounds(least[i], most[i], spans, marks, i) }
 
@@ -143,14 +143,15 @@ fn Spans.new(spans: [Span], marks: [Mark]) -> Spans {
   Spans { all: copy spans, marks: copy marks, least, most, needed: needed_factors(spans, marks) }
 }
 
-// Returns what the wheels from each position on are sure to multiply in: the nearest mark's
-// product, and each wheel before that mark that can have just one count, such as a kept one.
+// Returns a factor that's sure to divide the product of the wheels from each position on. It's the
+// nearest mark's product, times each wheel before that which has just one count, as a kept one
+// does.
 fn needed_factors(spans: [Span], marks: [Mark]) -> List<Integer> {
   proved require are_sound(marks, spans)
   claim result.size == spans.size + 1
   claim every i, factor in result { is_needed(factor, spans, marks, i) }
 
-  var needed = List.filled(spans.size + 1, Integer.from_int(1))
+  var needed = blank_products(spans)
   for at, span in reverse spans {
     invariant every i in at..=spans.size { is_needed(needed[i], spans, marks, i) }
 
@@ -164,6 +165,14 @@ fn needed_factors(spans: [Span], marks: [Mark]) -> List<Integer> {
   }
 
   needed
+}
+
+// Returns a place for a product at each position, and then 1 for no wheels at all. This runs for
+// each set of pinions, so the places hold 0, which takes no memory.
+fn blank_products(spans: [Span]) -> List<Integer> {
+  var products = List.filled(spans.size + 1, Integer.from_int(0))
+  products[spans.size] = Integer.from_int(1)
+  products
 }
 
 // Returns false if the branch misses a mark that it has reached, or has used a factor that the
