@@ -1,11 +1,5 @@
 # Notes
 
-## Open questions
-- May a kept part lie outside `--wheels` or `--pinions`? "It's used as it is" suggests so, since a
-  part that I have needn't be cut. But rule 2 says that each listed wheel is in its range and each
-  pinion is one that I can cut, and the `--keep` ticket doesn't lift that rule. So for now the rule
-  wins: no train works, and the message names the part and the limit to widen.
-
 ## Rules that must always hold
 1. Every train that's listed beats at exactly the rate that I asked for, and has exactly each speed
    that I fixed with `--turns`.
@@ -19,6 +13,7 @@
    ranks ahead of one on it.
 8. Every train that's listed has each part that I kept, in its place, with exactly those teeth.
 9. A command with more than 100 pairs is refused.
+10. Without `--best`, trains are printed as they're found, and memory doesn't grow with the list.
 
 ## Other rules
 - A wheel that's no larger than its pinion is listed if the limits allow it.

@@ -1,4 +1,5 @@
 # Reviews
+Bugs 1 to 3 below have since been fixed, as has the order of `--turns`, and `--pairs` now has a cap.
 
 ## 2027-01-06, of 5430738 (after `--keep`)
 I found no wrong answer and no panic. There are two bugs, and both are minutes of work where seconds
