@@ -7,6 +7,9 @@ fn with_tool(scene: fn()) { scenarios.run(main, autostart: false, scene) }
 const classic = "--beats 18000 --escape 15 --pairs 3 --wheels 60-90 --pinions 7,8,10"
   + " --module 0.2 --distance 9 --module 0.16 --distance 6.8 --module 0.125 --distance 4-6"
 
+const shop = "--beats 18000 --escape 15 --pairs 3 --wheels 60-100 --pinions 6,7,8,10,12"
+  + " --module 0.15 --distance 5-8"
+
 const one_pair = "--escape 15 --pairs 1 --wheels 60-90 --pinions 7 --module 1/3 --distance 0-99"
 
 test "lists the trains, with their center distances" with scenarios {
@@ -18,6 +21,68 @@ test "lists the trains, with their center distances" with scenarios {
     """
   with_tool(() => {
     expect run_command(classic) == CommandResult { stdout: listing, stderr: "2 trains\n" }
+  })
+}
+
+test "each pair may have its own limits, and trains are in order of their pinions" with scenarios {
+  arguments = "--beats 21600 --escape 15 --pairs 3 --wheels 64-80 --wheels 60-75 --wheels 72-84"
+    + " --pinions 10,8,10 --pinions 8,10 --pinions 7,6 --module 0.1"
+    + " --distance 3.6-4.5 --distance 3.4-4.2 --distance 3.9-4.55"
+  listing = """
+    wheel1  pinion1  distance1   wheel2  pinion2  distance2   wheel3  pinion3  distance3
+    64      8        3.6         60      8        3.4         72      6        3.9
+    64      8        3.6         60      8        3.4         84      7        4.55
+    64      8        3.6         63      8        3.55        80      7        4.35
+    64      8        3.6         70      8        3.9         72      7        3.95
+    70      8        3.9         64      8        3.6         72      7        3.95
+    64      8        3.6         72      10       4.1         75      6        4.05
+    72      8        4           60      10       3.5         80      6        4.3
+    72      8        4           64      10       3.7         75      6        4.05
+    75      8        4.15        64      10       3.7         72      6        3.9
+    80      8        4.4         60      10       3.5         72      6        3.9
+    70      8        3.9         72      10       4.1         80      7        4.35
+    72      8        4           70      10       4           80      7        4.35
+    75      8        4.15        64      10       3.7         84      7        4.55
+    80      8        4.4         60      10       3.5         84      7        4.55
+    80      8        4.4         63      10       3.65        80      7        4.35
+    80      8        4.4         70      10       4           72      7        3.95
+    64      10       3.7         72      8        4           75      6        4.05
+    64      10       3.7         75      8        4.15        72      6        3.9
+    72      10       4.1         60      8        3.4         80      6        4.3
+    72      10       4.1         64      8        3.6         75      6        4.05
+    75      10       4.25        64      8        3.6         72      6        3.9
+    80      10       4.5         60      8        3.4         72      6        3.9
+    64      10       3.7         75      8        4.15        84      7        4.55
+    70      10       4           72      8        4           80      7        4.35
+    72      10       4.1         70      8        3.9         80      7        4.35
+    75      10       4.25        64      8        3.6         84      7        4.55
+    80      10       4.5         60      8        3.4         84      7        4.55
+    80      10       4.5         63      8        3.55        80      7        4.35
+    80      10       4.5         70      8        3.9         72      7        3.95
+    75      10       4.25        72      10       4.1         80      6        4.3
+    80      10       4.5         72      10       4.1         75      6        4.05
+
+    """
+  with_tool(() => {
+    expect run_command(arguments) == CommandResult { stdout: listing, stderr: "31 trains\n" }
+  })
+}
+
+test "a wheel may be smaller than its pinion" with scenarios {
+  arguments = "--beats 45/4 --escape 15 --pairs 2 --wheels 6-12 --pinions 12,16 --module 1/3"
+    + " --distance 0-4"
+  listing = """
+    wheel1  pinion1  distance1   wheel2  pinion2  distance2
+    6       12       3           9       12       3.5
+    9       12       3.5         6       12       3
+    9       12       3.5         8       16       4
+    12      12       4           6       16       11/3
+    6       16       11/3        12      12       4
+    8       16       4           9       12       3.5
+
+    """
+  with_tool(() => {
+    expect run_command(arguments) == CommandResult { stdout: listing, stderr: "6 trains\n" }
   })
 }
 
@@ -39,6 +104,17 @@ test "exits with 1 if there's no train" with scenarios {
   })
 }
 
+test "a rate that misses by a hair isn't rounded" with scenarios {
+  rate = "257.142857142857142857142857"
+  limits = "--wheels 60 --pinions 7 --module 0.2 --distance 6.7"
+  with_tool(() => {
+    expect run_command("--beats {rate} --escape 15 --pairs 1 {limits}") == CommandResult {
+      exit_code: 1,
+      stderr: "geartrain: no train within these limits gives {rate} beats per hour\n",
+    }
+  })
+}
+
 test "points out a pair that nothing fits" with scenarios {
   message = "geartrain: no wheel and pinion of pair 2 have a center distance of 68-69"
     + " (theirs run from 5.36 to 8)\n"
@@ -50,8 +126,14 @@ test "points out a pair that nothing fits" with scenarios {
   })
 }
 
-const shop = "--beats 18000 --escape 15 --pairs 3 --wheels 60-100 --pinions 6,7,8,10,12"
-  + " --module 0.15 --distance 5-8"
+test "points out only the first of two pairs that nothing fits" with scenarios {
+  message = "geartrain: no wheel and pinion of pair 2 have a center distance of 50-80"
+    + " (theirs run from 4.95 to 8.4)\n"
+  with_tool(() => {
+    expect run_command("{shop} --distance 50-80 --distance 1-2")
+      == CommandResult { exit_code: 1, stderr: message }
+  })
+}
 
 test "--turns keeps the trains that have those speeds" with scenarios {
   arguments = "--beats 18000 --escape 15 --pairs 3 --wheels 60-80 --pinions 8,10 --module 0.15"
@@ -174,6 +256,19 @@ test "the shortlist and its count cover only trains with the kept parts" with sc
   })
 }
 
+test "a pair's number and a kept part's teeth may have leading zeros" with scenarios {
+  arguments = "{shop} --turns 03:600 --keep wheel01=080 --best 2 --by pinion"
+  listing = """
+    wheel1  pinion1  distance1   wheel2  pinion2  distance2   wheel3  pinion3  distance3   pinion
+    80      8        6.6         60      8        5.1         64      8        5.4         8
+    80      8        6.6         64      8        5.4         60      8        5.1         8
+
+    """
+  with_tool(() => {
+    expect run_command(arguments) == CommandResult { stdout: listing, stderr: "2 of 202 trains\n" }
+  })
+}
+
 test "every part may be kept" with scenarios {
   arguments = "{classic} --keep pinion3=8 --keep wheel3=80 --keep wheel1=80 --keep pinion2=10"
     + " --keep pinion1=10 --keep wheel2=75"
@@ -238,6 +333,14 @@ test "a kept part outside the limits leaves no train until they're widened" with
   })
 }
 
+test "points out a kept pinion that the shop can't cut, in the last pair too" with scenarios {
+  message = "geartrain: nothing fits pair 3, since --keep pinion3 isn't among --pinions 6,7,8,10,12"
+  with_tool(() => {
+    expect run_command("{shop} --keep pinion3=9")
+      == CommandResult { exit_code: 1, stderr: "{message}\n" }
+  })
+}
+
 fn expect_refusal(arguments: Str, message: Str) {
   expect run_command(arguments)
     == CommandResult { exit_code: 2, stderr: "geartrain: {message} (see --help)\n" }
@@ -246,6 +349,11 @@ fn expect_refusal(arguments: Str, message: Str) {
 test "exits with 2 for a mistake in the command" with scenarios {
   with_tool(() => {
     expect_refusal(one_pair, "--beats is needed")
+    expect_refusal(shop.replace("--escape 15", "--escape 0"), "--escape: must be 1 or more")
+    expect_refusal(
+      "{shop} --distance 5-7",
+      "--distance was given 2 times, but --pairs is 3: give it once, or once for each pair",
+    )
     expect_refusal("{shop} --by size", "--by needs --best")
     expect_refusal("{shop} --best 5 --best 5", "--best was given twice")
     expect_refusal("{shop} --best 5 --by size --by spread", "--by was given twice")
