@@ -2,7 +2,9 @@
 import ./fraction { Fraction }
 import ./model { Drawn, tenths }
 import ./pair { Distances, Limits }
+import ./speed { Speed }
 import ./teeth { Span, Teeth }
+import ./train { Request }
 
 pub fn number(text: Str) -> Fraction { Fraction.read(text) else panic("not a number: {text}") }
 
@@ -22,4 +24,10 @@ pub fn limits_of(pair: Drawn) -> Limits {
     tenths(pair.nearest()),
     tenths(pair.farthest()),
   )
+}
+
+// `turns` has the values of --turns, with spaces between them.
+pub fn request_for(beats: Str, escape_teeth: Teeth, pairs: [Limits], turns: Str = "") -> Request {
+  speeds = turns.words().map(word => Speed.read(word) else panic("not a speed: {word}"))
+  Request { beats_per_hour: number(beats), escape_teeth, pairs: copy pairs, speeds }
 }

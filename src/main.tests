@@ -1,6 +1,6 @@
 // These tests run the real main on a simulated machine.
 import server/scenarios { CommandResult, run_command, start_command }
-import ./model { Drawn, Few, PairCount, tenths }
+import ./model { Drawn, Few, FewPairs, tenths }
 
 fn with_tool(scene: fn()) { scenarios.run(main, autostart: false, scene) }
 
@@ -426,7 +426,7 @@ fn rows_of(outcome: CommandResult) -> List<List<Text>> {
 // This covers what no proof does: that each argument reaches its own option, in the order given.
 test "the command agrees with trying every train" (
   drawn: [Drawn; 3],
-  count: PairCount,
+  count: FewPairs,
   escape_teeth: Few,
   layout: Layout,
   extra_beats: model.Slack,
@@ -449,7 +449,7 @@ test "the command agrees with trying every train" (
 
 test "with kept parts, the command agrees with trying every train" (
   drawn: [Drawn; 3],
-  count: PairCount,
+  count: FewPairs,
   keepings: [(model.Keeping, model.Keeping); 3],
   first_speed: model.Fixing,
 ) with scenarios {

@@ -1,10 +1,10 @@
-import ./helpers { limits, number, span }
+import ./helpers { limits, request_for, span }
 import ./teeth { Teeth }
 
 // Returns the pinion, the spread and the size.
 fn measures(modules: [Str], wheels: [Teeth], pinions: [Teeth]) -> List<Text> {
   pairs = modules.map(module => limits(span(1, 1), [], module, "0", "0"))
-  request = Request { beats_per_hour: number("18000"), escape_teeth: 15, pairs }
+  request = request_for("18000", 15, pairs)
   train = Train { wheels: copy wheels, pinions: copy pinions }
   Measure.all.map(measure => measure.of(request, train).text())
 }
@@ -26,7 +26,7 @@ test "ratios that differ by a hair are told apart, however large the counts" {
 test "spreads that differ by a hair have different keys, and equal ones have the same" {
   most = Int.max_value()
   pairs = List.filled(2, limits(span(1, 1), [], "1", "0", "0"))
-  request = Request { beats_per_hour: number("18000"), escape_teeth: 15, pairs }
+  request = request_for("18000", 15, pairs)
   trains = [
     Train { wheels: [most, most - 1], pinions: [most - 1, most - 2] },
     Train { wheels: [most - 1, most - 2], pinions: [most - 2, most - 3] },

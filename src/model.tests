@@ -4,6 +4,7 @@ import ./teeth { Teeth }
 import ./train { Train }
 
 pub type Few = Int where 1 <= it <= 6
+pub type FewPairs = Int where 1 <= it <= 3
 pub type Slack = Int where 0 <= it <= 4
 
 // Limits are drawn around a sample wheel and pinion, since a random rate would rarely have a train.
@@ -47,8 +48,6 @@ fn times(counts: [Teeth]) -> Int {
   for count in counts { total *= count }
   total
 }
-
-pub type PairCount = Int where 1 <= it <= 3
 
 // Returns the beats per hour of the sample wheels and pinions, as a numerator and a denominator.
 pub fn sample_rate(pairs: [Drawn], escape_teeth: Few) -> (Int, Int) {

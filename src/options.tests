@@ -1,4 +1,4 @@
-import ./helpers { limits, number, span }
+import ./helpers { limits, number, request_for, span }
 
 fn request_of(line: Str) -> Request {
   cli.parse<Options>("geartrain", line.words().list()).request()
@@ -16,14 +16,11 @@ fn refusal(part: Str, replacement: Str) -> Text {
 test "an option that's given once serves every pair, and otherwise they go in order" {
   line = "--beats 18000.5 --escape 15 --pairs 2 --pinions 10,8 --distance 5.5-7"
     + " --wheels 60-90 --module 0.15 --wheels 80 --module 1/8"
-  expect request_of(line) == Request {
-    beats_per_hour: number("18000.5"),
-    escape_teeth: 15,
-    pairs: [
-      limits(span(60, 90), [10, 8], "0.15", "5.5", "7"),
-      limits(span(80, 80), [10, 8], "1/8", "5.5", "7"),
-    ],
-  }
+  pairs = [
+    limits(span(60, 90), [10, 8], "0.15", "5.5", "7"),
+    limits(span(80, 80), [10, 8], "1/8", "5.5", "7"),
+  ]
+  expect request_of(line) == request_for("18000.5", 15, pairs)
 }
 
 test "each pair may have its own pinions and distances" {

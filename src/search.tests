@@ -1,10 +1,10 @@
-import ./helpers { limits, limits_of, number, span }
-import ./model { Drawn, Few, Fixing, PairCount }
+import ./helpers { limits, limits_of, request_for, span }
+import ./kept { Gear }
+import ./model { Drawn, Few, Fixing, FewPairs }
 import ./pair { Limits }
 
 fn trains(beats: Str, escape_teeth: Teeth, pairs: [Limits], turns: Str = "") -> List<Train> {
-  speeds = turns.words().map(word => Speed.read(word) else panic("not a speed: {word}"))
-  Search(Request { beats_per_hour: number(beats), escape_teeth, pairs: copy pairs, speeds }).list()
+  Search(request_for(beats, escape_teeth, pairs, turns)).list()
 }
 
 test "finds the classic train for 18,000 beats" {
@@ -65,7 +65,6 @@ fn middling_rate(take above: Integer, take below: Integer) -> Text {
   "{above.mul_int(30)}/{below}"
 }
 
-type Gear = wheel | pinion
 type Fewest = Int where 20 <= it <= 60
 type ShopPinion = Int where 6 <= it <= 20
 
@@ -91,14 +90,14 @@ test "a prime that just one wheel has is found, however wide the range" {
   expect trains("515", 15, pairs) == [Train { wheels: [103], pinions: [6] }]
 }
 
-test "agrees with trying every train" (drawn: [Drawn; 3], count: PairCount, escape_teeth: Few) {
+test "agrees with trying every train" (drawn: [Drawn; 3], count: FewPairs, escape_teeth: Few) {
   pairs = drawn[..count]
   (above, below) = model.sample_rate(pairs, escape_teeth)
   expect trains("{above}/{below}", escape_teeth, pairs.map(pair => limits_of(pair)))
     == model.trains_with_rate(above, below, escape_teeth, pairs)
 }
 
-test "with fixed speeds, agrees with trying every train" (drawn: [Drawn; 3], count: PairCount) {
+test "with fixed speeds, agrees with trying every train" (drawn: [Drawn; 3], count: FewPairs) {
   pairs = drawn[..count]
   (above, below) = model.sample_rate(pairs, 1)
   with_rate = model.trains_with_rate(above, below, 1, pairs)

@@ -1,5 +1,4 @@
-import ./helpers { limits, number, span }
-import ./speed { Speed }
+import ./helpers { limits, request_for, span }
 
 // Goes through the stages as the search does, and returns each set of choices that they accept.
 fn walk(edit stages: [Stage], menu: [List<Choice>], chosen: [Choice]) -> List<List<Choice>> {
@@ -14,13 +13,8 @@ fn walk(edit stages: [Stage], menu: [List<Choice>], chosen: [Choice]) -> List<Li
 }
 
 test "a stage that runs out of memory forgets its last pair, and accepts the same choices" {
-  request = Request {
-    beats_per_hour: number("144000"),
-    escape_teeth: 15,
-    pairs: List.filled(4, limits(span(60, 80), [6, 7, 8, 9, 10, 11], "1", "0", "99")),
-    speeds: [Speed { pair: 1, turns_per_hour: number("8") }],
-  }
-
+  pairs = List.filled(4, limits(span(60, 80), [6, 7, 8, 9, 10, 11], "1", "0", "99"))
+  request = request_for("144000", 15, pairs, "1:8")
   menu = request.pairs.map(pair => pair.choices())
   var roomy = stages_of(request, menu), cramped = stages_of(request, menu)
   expected = walk(edit roomy, menu, [])
