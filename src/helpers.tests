@@ -1,10 +1,11 @@
-// Short ways for tests to write their inputs.
+// Short ways for tests to write their inputs, and to run a search.
 import ./fraction { Fraction }
 import ./model { Drawn, tenths }
 import ./pair { Distances, Limits }
+import ./search { Search }
 import ./speed { Speed }
 import ./teeth { Span, Teeth }
-import ./train { Request }
+import ./train { Request, Train }
 
 pub fn number(text: Str) -> Fraction { Fraction.read(text) else panic("not a number: {text}") }
 
@@ -30,4 +31,8 @@ pub fn limits_of(pair: Drawn) -> Limits {
 pub fn request_for(beats: Str, escape_teeth: Teeth, pairs: [Limits], turns: Str = "") -> Request {
   speeds = turns.words().map(word => Speed.read(word) else panic("not a speed: {word}"))
   Request { beats_per_hour: number(beats), escape_teeth, pairs: copy pairs, speeds }
+}
+
+pub fn trains(beats: Str, escape_teeth: Teeth, pairs: [Limits], turns: Str = "") -> List<Train> {
+  Search(request_for(beats, escape_teeth, pairs, turns)).list()
 }
