@@ -4,6 +4,11 @@ import ./model { Drawn, Few, FewPairs, tenths }
 
 fn with_tool(scene: fn()) { scenarios.run(main, autostart: false, scene) }
 
+fn expect_refusal(arguments: Str, message: Str) {
+  expect run_command(arguments)
+    == CommandResult { exit_code: 2, stderr: "geartrain: {message} (see --help)\n" }
+}
+
 const classic = "--beats 18000 --escape 15 --pairs 3 --wheels 60-90 --pinions 7,8,10"
   + " --module 0.2 --distance 9 --module 0.16 --distance 6.8 --module 0.125 --distance 4-6"
 
@@ -11,6 +16,8 @@ const shop = "--beats 18000 --escape 15 --pairs 3 --wheels 60-100 --pinions 6,7,
   + " --module 0.15 --distance 5-8"
 
 const one_pair = "--escape 15 --pairs 1 --wheels 60-90 --pinions 7 --module 1/3 --distance 0-99"
+
+// ---- The full list
 
 test "lists the trains, with their center distances" with scenarios {
   listing = """
@@ -135,6 +142,38 @@ test "points out only the first of two pairs that nothing fits" with scenarios {
   })
 }
 
+// Each pair has 90 teeth in all, so a wheel of 83 fits only a pinion of 7.
+const even_pinions = "--escape 15 --wheels 40-150 --module 0.2 --distance 9"
+  + " --pinions 6,8,10,12,14,16,18,20,22,24,26,28,30,32,34,36,38,40"
+
+test "a rate that needs a wheel which fits no pinion is settled at once" with scenarios {
+  with_tool(() => {
+    expect run_command("--beats 74700 --pairs 7 {even_pinions}") == CommandResult {
+      exit_code: 1,
+      stderr: "geartrain: no train within these limits gives 74700 beats per hour\n",
+    }
+  })
+}
+
+test "a wheel that fits just one pinion still supplies its prime" with scenarios {
+  listing = """
+    wheel1  pinion1  distance1   wheel2  pinion2  distance2   wheel3  pinion3  distance3
+    83      7        9           80      10       9           50      40       9
+    83      7        9           50      40       9           80      10       9
+    80      10       9           83      7        9           50      40       9
+    80      10       9           50      40       9           83      7        9
+    50      40       9           83      7        9           80      10       9
+    50      40       9           80      10       9           83      7        9
+
+    """
+  with_tool(() => {
+    expect run_command("--beats 24900/7 --pairs 3 {even_pinions},7")
+      == CommandResult { stdout: listing, stderr: "6 trains\n" }
+  })
+}
+
+// ---- --turns
+
 test "--turns keeps the trains that have those speeds" with scenarios {
   arguments = "--beats 18000 --escape 15 --pairs 3 --wheels 60-80 --pinions 8,10 --module 0.15"
     + " --distance 5-8 --turns 2:60 --turns 1:15/2"
@@ -162,6 +201,8 @@ test "a speed that can't be met, or contradicts the beat rate, leaves no train" 
   })
 }
 
+// ---- --best and --by
+
 test "--best lists the best trains, with their measures" with scenarios {
   arguments = "--beats 28800 --escape 20 --pairs 3 --wheels 60-100 --pinions 7,8,9,10,12"
     + " --module 0.12 --distance 4-6.5 --turns 2:60 --best 5"
@@ -180,8 +221,7 @@ test "--best lists the best trains, with their measures" with scenarios {
 }
 
 test "--by chooses the measures and their order" with scenarios {
-  arguments = "--beats 18000 --escape 15 --pairs 3 --wheels 60-100 --pinions 6,7,8,10,12"
-    + " --module 0.15 --distance 5-8 --turns 2:60 --best 3 --by size,spread"
+  arguments = "{shop} --turns 2:60 --best 3 --by size,spread"
   listing = """
     wheel1  pinion1  distance1   wheel2  pinion2  distance2   wheel3  pinion3  distance3   size        spread
     60      8        5.1         64      8        5.4         70      7        5.775       16.275      4/3
@@ -227,6 +267,8 @@ test "a shortlist of the only train" with scenarios {
       }
   })
 }
+
+// ---- --keep
 
 test "--keep finds a lost arbor" with scenarios {
   arguments = "{shop} --keep wheel1=80 --keep pinion2=10 --keep wheel3=70 --keep pinion3=7"
@@ -341,10 +383,7 @@ test "points out a kept pinion that the shop can't cut, in the last pair too" wi
   })
 }
 
-fn expect_refusal(arguments: Str, message: Str) {
-  expect run_command(arguments)
-    == CommandResult { exit_code: 2, stderr: "geartrain: {message} (see --help)\n" }
-}
+// ---- Mistakes, and lost output
 
 test "exits with 2 for a mistake in the command" with scenarios {
   with_tool(() => {
@@ -376,6 +415,23 @@ test "exits with 2 for a mistake in the command" with scenarios {
   })
 }
 
+const eights = "--beats 30 --escape 15 --wheels 8 --pinions 8 --module 0.1 --distance 0-9"
+const small_shop = "--escape 15 --wheels 60-100 --pinions 6,7,8 --module 0.15 --distance 5-8"
+
+test "a train may have 100 pairs, and no more" with scenarios {
+  with_tool(() => {
+    expect run_command("{eights} --pairs 100").stderr == "1 train\n"
+    expect run_command("--beats 18000 --pairs 100 {small_shop}") == CommandResult {
+      exit_code: 1,
+      stderr: "geartrain: no train within these limits gives 18000 beats per hour\n",
+    }
+
+    for arguments in ["{eights} --pairs 101", "--beats 6 --pairs 18000000 {small_shop}"] {
+      expect_refusal(arguments, "--pairs must be a whole number from 1 to 100")
+    }
+  })
+}
+
 test "a reader that goes away ends the tool with 141" with scenarios {
   with_tool(() => {
     process = start_command(classic)
@@ -383,6 +439,8 @@ test "a reader that goes away ends the tool with 141" with scenarios {
     expect process.wait_for_exit(1m) == 141
   })
 }
+
+// ---- Comparisons with the model
 
 // How the limits are laid out on the command line.
 type Layout = once | pair_by_pair | option_by_option
@@ -405,6 +463,24 @@ fn limit_arguments(pairs: [Drawn], layout: Layout) -> Text {
   }
 
   options.join(" ")
+}
+
+fn command_for(
+  rate: (Int, Int),
+  escape_teeth: Few,
+  pairs: [Drawn],
+  layout: Layout,
+  parts: [(Text, Int)] = [],
+  speeds: [model.Fixed] = [],
+) -> Text {
+  var command = "--beats {rate.0}/{rate.1} --escape {escape_teeth}"
+    + " {limit_arguments(pairs, layout)} --pairs {pairs.size}"
+  for (name, teeth) in parts { command.add(" --keep {name}={teeth}") }
+  for speed in speeds {
+    command.add(" --turns {speed.pair}:{speed.above}/{speed.below}")
+  }
+
+  command
 }
 
 fn model_row(pairs: [Drawn], train: Train) -> List<Text> {
@@ -435,9 +511,8 @@ test "the command agrees with trying every train" (
   (sample, below) = model.sample_rate(pairs, escape_teeth)
   above = sample + extra_beats * below
   trains = model.trains_with_rate(above, below, escape_teeth, pairs)
-  rate = "--beats {above}/{below} --escape {escape_teeth}"
   with_tool(() => {
-    outcome = run_command("{rate} {limit_arguments(pairs, layout)} --pairs {count}")
+    outcome = run_command(command_for((above, below), escape_teeth, pairs, layout))
     if trains.is_empty() {
       expect outcome.exit_code == 1 and outcome.stdout == ""
     } else {
@@ -460,13 +535,7 @@ test "with kept parts, the command agrees with trying every train" (
   trains = model.trains_with_rate(above, below, 1, pairs)
     .filter(train => model.has_parts(train, parts) and model.turns_at(train, speeds))
 
-  var arguments =
-    "--beats {above}/{below} --escape 1 --pairs {count} {limit_arguments(pairs, :pair_by_pair)}"
-  for (name, teeth) in parts { arguments.add(" --keep {name}={teeth}") }
-  for speed in speeds {
-    arguments.add(" --turns {speed.pair}:{speed.above}/{speed.below}")
-  }
-
+  arguments = command_for((above, below), 1, pairs, :pair_by_pair, parts, speeds)
   with_tool(() => {
     (listed, ranked) = (run_command(arguments), run_command("{arguments} --best 1 --by size"))
     if model.ranked(trains, ["size"], pairs).first() is some(best) {
@@ -476,53 +545,6 @@ test "with kept parts, the command agrees with trying every train" (
       expect ranked.stderr == "1 of {trains.size.with_noun("train")}\n"
     } else {
       expect listed.exit_code == 1 and listed.stdout == "" and ranked == listed
-    }
-  })
-}
-
-// Each pair has 90 teeth in all, so a wheel of 83 fits only a pinion of 7.
-const even_pinions = "--escape 15 --wheels 40-150 --module 0.2 --distance 9"
-  + " --pinions 6,8,10,12,14,16,18,20,22,24,26,28,30,32,34,36,38,40"
-
-test "a rate that needs a wheel which fits no pinion is settled at once" with scenarios {
-  with_tool(() => {
-    expect run_command("--beats 74700 --pairs 7 {even_pinions}") == CommandResult {
-      exit_code: 1,
-      stderr: "geartrain: no train within these limits gives 74700 beats per hour\n",
-    }
-  })
-}
-
-test "a wheel that fits just one pinion still supplies its prime" with scenarios {
-  listing = """
-    wheel1  pinion1  distance1   wheel2  pinion2  distance2   wheel3  pinion3  distance3
-    83      7        9           80      10       9           50      40       9
-    83      7        9           50      40       9           80      10       9
-    80      10       9           83      7        9           50      40       9
-    80      10       9           50      40       9           83      7        9
-    50      40       9           83      7        9           80      10       9
-    50      40       9           80      10       9           83      7        9
-
-    """
-  with_tool(() => {
-    expect run_command("--beats 24900/7 --pairs 3 {even_pinions},7")
-      == CommandResult { stdout: listing, stderr: "6 trains\n" }
-  })
-}
-
-const eights = "--beats 30 --escape 15 --wheels 8 --pinions 8 --module 0.1 --distance 0-9"
-const small_shop = "--escape 15 --wheels 60-100 --pinions 6,7,8 --module 0.15 --distance 5-8"
-
-test "a train may have 100 pairs, and no more" with scenarios {
-  with_tool(() => {
-    expect run_command("{eights} --pairs 100").stderr == "1 train\n"
-    expect run_command("--beats 18000 --pairs 100 {small_shop}") == CommandResult {
-      exit_code: 1,
-      stderr: "geartrain: no train within these limits gives 18000 beats per hour\n",
-    }
-
-    for arguments in ["{eights} --pairs 101", "--beats 6 --pairs 18000000 {small_shop}"] {
-      expect_refusal(arguments, "--pairs must be a whole number from 1 to 100")
     }
   })
 }
