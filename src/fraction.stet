@@ -7,6 +7,8 @@ import ./notation { Ratio, decimal_in, number_in }
 pub type Fraction { pub readonly numerator: Integer, pub readonly denominator: Integer }
   claim @numerator.value() >= 0 and @denominator.value() > 0
 
+pub type Positive = Fraction where not it.is_zero(), "must be more than 0"
+
 pub fn Fraction.new(take numerator: Integer, take denominator: Integer) -> Fraction {
   proved require numerator.value() >= 0 and denominator.value() > 0
   claim result.numerator == old numerator and result.denominator == old denominator

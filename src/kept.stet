@@ -1,6 +1,7 @@
 // A part that the watchmaker already has.
+import ./counts { read_count }
 import ./notation { count_in }
-import ./teeth { Teeth, read_teeth }
+import ./teeth { Teeth }
 import ./train { Train }
 
 pub type Gear = wheel | pinion
@@ -36,7 +37,7 @@ pub Kept is Shown, FromText {
     }
 
     (name, digits) = text.cut('=')
-    Kept { part: try read_part(name), teeth: try read_teeth(try digits) }
+    Kept { part: try read_part(name), teeth: try read_count(try digits) }
   }
 }
 
@@ -53,7 +54,7 @@ fn read_part(text: Str) -> Part? {
 
   for gear in Gear.all {
     if text.strip_prefix(gear.name) is some(number) {
-      return Part { gear, pair: try read_teeth(number) }
+      return Part { gear, pair: try read_count(number) }
     }
   }
 

@@ -10,6 +10,38 @@ pub type Measure =
   | spread  // the greatest wheel / pinion ratio over the least
   | size    // the sum of the center distances
 
+// The measures of --by, in order.
+pub data Measures { list: List<Measure> }
+
+pub Measures is Shown, FromText {
+  misfit =
+    "must be one to three of pinion, spread and size, with commas between them and no repeats"
+
+  fn text(self) -> Text { @list.map(each => "{each.name}").join(",") }
+
+  fn read(text: Str) -> Measures? {
+    // Each name between the commas is read as written. An unknown or repeated one spoils the list.
+    spec parts = text.parts(',')
+    claim (result is not none) == every at, part in parts {
+      Measure.all.any(each => each.name.bytes == part) and not parts[..at].has(part)
+    }
+
+    claim if result is some(measures) {
+      measures.list.size == parts.size
+        and every i, part in parts { measures.list[i].name.bytes == part }
+    }
+
+    var list = List<Measure>()
+    for part in text.split(',') {
+      named = try Measure.from_name(part)
+      if list.has(named) { return none }
+      list.push(named)
+    }
+
+    Measures { list }
+  }
+}
+
 // A spread's denominator is a product of two counts, so it's below 2^126. Two spreads that differ
 // at all therefore differ within this many binary places.
 const spread_places = 252

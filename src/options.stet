@@ -1,13 +1,13 @@
 // The command line, and the request that it stands for.
 import cli
-import ./fraction { Fraction }
+import ./counts { Count, PairCount }
+import ./fraction { Positive }
 import ./kept { Kept, Part }
-import ./measure { Measure }
-import ./notation { count_in, whole_in }
+import ./measure { Measures }
 import ./pair { Distances, Limits }
 import ./ranking { Ranking }
 import ./speed { Speed }
-import ./teeth { Span, Teeth, read_teeth }
+import ./teeth { Pinions, Span, Teeth }
 import ./train { Request, Train }
 
 // Lists the gear trains that give a watch an exact beat rate.
@@ -54,100 +54,6 @@ pub Options is cli.Cli {
   keep as "--keep PART=TEETH",
   best as "--best N",
   measures as "--by LIST"
-}
-
-pub type Count = Whole where it.value >= 1, "must be 1 or more"
-pub type Positive = Fraction where not it.is_zero(), "must be more than 0"
-
-// Unlike an Int on the command line, this can't have a sign.
-pub data Whole { value: Int }
-
-pub Whole is Shown, FromText {
-  misfit = "must be a whole number such as 3 or 15"
-
-  fn text(self) -> Text { "{@value}" }
-
-  fn read(text: Str) -> Whole? {
-    claim result?.value == whole_in(text)
-
-    Whole { value: try text.parse_digits(10) }
-  }
-}
-
-const most_pairs = 100
-
-// This has its own reader, so that even a count that's too large for an Int is told the limit.
-pub data PairCount { value: Int } where 1 <= value <= most_pairs
-
-pub PairCount is Shown, FromText {
-  misfit = "must be a whole number from 1 to 100"
-
-  fn text(self) -> Text { "{@value}" }
-
-  fn read(text: Str) -> PairCount? {
-    // A count from 1 to 100 is read as written. Anything else is refused.
-    claim if count_in(text) is some(count) and count <= 100 {
-      result?.value == count
-    } else {
-      result is none
-    }
-
-    value = try text.parse_digits(10)
-    if 1 <= value <= most_pairs { PairCount { value } } else { none }
-  }
-}
-
-pub data Pinions { counts: List<Teeth> }
-
-pub Pinions is Shown, FromText {
-  misfit = "must be tooth counts with commas between them, such as 7,8,10"
-
-  fn text(self) -> Text { @counts.map(count => "{count}").join(",") }
-
-  fn read(text: Str) -> Pinions? {
-    // Each count between the commas is read as written, and one that isn't a count spoils the list.
-    spec parts = text.parts(',')
-    claim (result is none) == parts.any(part => count_in(part) is none)
-    claim if result is some(pinions) {
-      pinions.counts.size == parts.size
-        and every i, part in parts { count_in(part) == pinions.counts[i] }
-    }
-
-    var counts = List<Teeth>()
-    for part in text.split(',') { counts.push(try read_teeth(part)) }
-    Pinions { counts }
-  }
-}
-
-pub data Measures { list: List<Measure> }
-
-pub Measures is Shown, FromText {
-  misfit =
-    "must be one to three of pinion, spread and size, with commas between them and no repeats"
-
-  fn text(self) -> Text { @list.map(each => "{each.name}").join(",") }
-
-  fn read(text: Str) -> Measures? {
-    // Each name between the commas is read as written. An unknown or repeated one spoils the list.
-    spec parts = text.parts(',')
-    claim (result is not none) == every at, part in parts {
-      Measure.all.any(each => each.name.bytes == part) and not parts[..at].has(part)
-    }
-
-    claim if result is some(measures) {
-      measures.list.size == parts.size
-        and every i, part in parts { measures.list[i].name.bytes == part }
-    }
-
-    var list = List<Measure>()
-    for part in text.split(',') {
-      named = try Measure.from_name(part)
-      if list.has(named) { return none }
-      list.push(named)
-    }
-
-    Measures { list }
-  }
 }
 
 // Options that are each well formed, but don't go together.

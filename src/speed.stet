@@ -1,7 +1,7 @@
 // A speed that one pair's pinion has to turn at.
+import ./counts { read_count }
 import ./fraction { Fraction }
 import ./notation { count_in, number_in }
-import ./teeth { read_teeth }
 
 // The first pair is number 1.
 pub data Speed { pair: Int, turns_per_hour: Fraction }
@@ -24,7 +24,7 @@ pub Speed is Shown, FromText {
     }
 
     (before_colon, after_colon) = text.cut(':')
-    pair = try read_teeth(before_colon)
+    pair = try read_count(before_colon)
     turns_per_hour = try Fraction.read(try after_colon)
     if turns_per_hour.is_zero() { none } else { Speed { pair, turns_per_hour } }
   }

@@ -1,13 +1,31 @@
-// Tooth counts, and ranges of them.
+// Tooth counts, and lists and ranges of them.
 import big { Integer }
+import ./counts { read_count }
 import ./notation { count_in, ends_of }
 
 pub type Teeth = Int where it >= 1
 
-pub fn read_teeth(text: Str) -> Teeth? {
-  claim result == count_in(text)
+// The pinions that the shop can cut, as --pinions lists them.
+pub data Pinions { counts: List<Teeth> }
 
-  Teeth.of(try text.parse_digits(10))
+pub Pinions is Shown, FromText {
+  misfit = "must be tooth counts with commas between them, such as 7,8,10"
+
+  fn text(self) -> Text { @counts.map(count => "{count}").join(",") }
+
+  fn read(text: Str) -> Pinions? {
+    // Each count between the commas is read as written, and one that isn't a count spoils the list.
+    spec parts = text.parts(',')
+    claim (result is none) == parts.any(part => count_in(part) is none)
+    claim if result is some(pinions) {
+      pinions.counts.size == parts.size
+        and every i, part in parts { count_in(part) == pinions.counts[i] }
+    }
+
+    var counts = List<Teeth>()
+    for part in text.split(',') { counts.push(try read_count(part)) }
+    Pinions { counts }
+  }
 }
 
 // The counts from `low` to `high`, with both ends.
@@ -30,8 +48,8 @@ pub Span is Shown, FromText {
     }
 
     (first, last) = text.cut('-')
-    low = try read_teeth(first)
-    high = try read_teeth(last else first)
+    low = try read_count(first)
+    high = try read_count(last else first)
     if low <= high { Span { low, high } } else { none }
   }
 }
