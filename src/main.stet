@@ -6,6 +6,7 @@ import cli
 import io
 import system
 import ./listing { OutputLost, is_table, list_best, list_trains, printed_lines }
+import ./mistake { go_together }
 import ./options { Options }
 import ./ranking { Ranking }
 import ./report
@@ -20,13 +21,13 @@ fn main() -> u8 {
   claim before answer(request, ranking) {
     answer never called
       and last cli.read<Options>(_, _, _, _, _) returned given
-      and given.is_complete()
+      and go_together(given)
       and given.asks_for(request)
       and given.ranks_by(ranking)
   }
 
   claim (answer called)
-    == any cli.read<Options>(_, _, _, _, _) returned given { given.is_complete() }
+    == any cli.read<Options>(_, _, _, _, _) returned given { go_together(given) }
   claim every answer(_, _) returned code { result == code }
 
   // A train that's listed meets the request, and so has each part that was kept.
@@ -43,11 +44,8 @@ fn main() -> u8 {
   claim never uses Stdout except [cli.read, cli.report, list_trains, list_best]
 
   given = cli.read<Options>("geartrain", reject_repeats: true) catch e { return cli.report(e) }
-  (request, ranking) = (given.request(), given.ranking()) catch e {
-    return cli.report(cli.invalid("geartrain", e.text()))
-  }
-
-  answer(request, ranking)
+  mistake.check(given) catch e { return cli.report(cli.invalid("geartrain", e.text())) }
+  answer(given.request(), given.ranking())
 }
 
 // Prints the trains, and returns the exit code.

@@ -4,6 +4,7 @@ import ./counts { Count, PairCount }
 import ./fraction { Positive }
 import ./kept { Kept, Part }
 import ./measure { Measures }
+import ./mistake { go_together }
 import ./pair { Distances, Limits }
 import ./ranking { Ranking }
 import ./speed { Speed }
@@ -54,58 +55,6 @@ pub Options is cli.Cli {
   keep as "--keep PART=TEETH",
   best as "--best N",
   measures as "--by LIST"
-}
-
-// Options that are each well formed, but don't go together.
-pub type Mistake =
-  | miscounted(option: Literal, times: Int, pairs: Int)
-  | no_such_pair(pair: Int, pairs: Int)
-  | pair_named_twice(pair: Int)
-  | no_such_part(part: Part, pairs: Int)
-  | part_named_twice(part: Part)
-  | by_without_best
-
-pub Mistake is Shown {
-  fn text(self) -> LogLine {
-    match self {
-      :miscounted(option, 0, _) => "{option} is needed"
-      :miscounted(option, times, pairs) => "{option} was given {times} times, but --pairs is {pairs}: give it once, or once for each pair"
-      :no_such_pair(pair, pairs) => "--turns names pair {pair}, but --pairs is {pairs}"
-      :pair_named_twice(pair) => "--turns names pair {pair} twice"
-      :no_such_part(part, pairs) => "--keep names {part.name()}, but --pairs is {pairs}"
-      :part_named_twice(part) => "--keep names {part.name()} twice"
-      :by_without_best => "--by needs --best"
-    }
-  }
-}
-
-// Whether the options go together.
-pub spec fn Options.is_complete(self) -> Bool {
-  @has_all_limits()
-    and @names_pairs_once()
-    and @names_parts_once()
-    and (@measures is none or @best is not none)
-}
-
-// Whether each speed is for a pair that exists, and that has no other speed.
-spec fn Options.names_pairs_once(self) -> Bool {
-  every at, speed in @turns {
-    speed.pair <= @pairs.value and every earlier in @turns[..at] { earlier.pair != speed.pair }
-  }
-}
-
-// Whether each kept part exists, and is named just once.
-spec fn Options.names_parts_once(self) -> Bool {
-  every at, kept in @keep {
-    kept.part.pair <= @pairs.value and every earlier in @keep[..at] { earlier.part != kept.part }
-  }
-}
-
-// Whether each limit was given once, or once for each pair.
-spec fn Options.has_all_limits(self) -> Bool {
-  [@wheels.size, @pinions.size, @module.size, @distance.size].all(
-    times => times == 1 or times == @pairs.value
-  )
 }
 
 // Whether the request has just what was given, with each pair's limits on that pair.
@@ -160,31 +109,25 @@ spec fn given_for<T: Exact>(at: Int, values: [T]) -> T? {
 }
 
 pub fn Options.request(self) -> Request {
-  claim succeeds == (@has_all_limits() and @names_pairs_once() and @names_parts_once())
-  claim if succeeds { @asks_for(result) }
+  proved require go_together(self)
+  claim @asks_for(result)
 
   // No command can ask for so many pairs that they use up the memory.
-  claim if succeeds { 1 <= result.pairs.size <= 100 }
+  claim 1 <= result.pairs.size <= 100
 
   // Each train has every kept part. Keeping a part loses no train that has it, and lets in none
   // that breaks a limit.
-  claim if succeeds {
-    every train: Train {
-      result.is_met_by(train) == (works_from_scratch(result, train) and @has_parts_in(train))
-    }
+  claim every train: Train {
+    result.is_met_by(train) == (works_from_scratch(result, train) and @has_parts_in(train))
   }
 
-  @check_turns()
-  @check_keep()
   var pairs = List<Limits>()
   for at in 0..@pairs.value {
-    invariant at == 0 or @has_all_limits()
-
     pairs.push(Limits {
-      wheels: @for_pair(at, "--wheels", @wheels),
-      pinions: @for_pair(at, "--pinions", @pinions).counts,
-      module: @for_pair(at, "--module", @module),
-      distances: @for_pair(at, "--distance", @distance),
+      wheels: for_pair(at, @wheels),
+      pinions: for_pair(at, @pinions).counts,
+      module: for_pair(at, @module),
+      distances: for_pair(at, @distance),
       kept_wheel: @kept_teeth(Part { gear: :wheel, pair: at + 1 }),
       kept_pinion: @kept_teeth(Part { gear: :pinion, pair: at + 1 }),
     })
@@ -195,48 +138,19 @@ pub fn Options.request(self) -> Request {
 
 // Returns none if every train is to be listed.
 pub fn Options.ranking(self) -> Ranking? {
-  claim fails == (@measures is not none and @best is none)
-  claim if succeeds { @ranks_by(result) }
+  claim @ranks_by(result)
 
-  best = @best else {
-    if @measures is not none { fail Mistake.by_without_best }
-    return none
-  }
-
+  best = try @best
   Ranking { count: best.value, measures: @measures?.list else [:pinion, :spread, :size] }
-}
-
-fn Options.check_turns(self) {
-  claim succeeds == @names_pairs_once()
-
-  for at, speed in @turns {
-    if speed.pair > @pairs.value { fail Mistake.no_such_pair(speed.pair, @pairs.value) }
-    if @turns[..at].any(earlier => earlier.pair == speed.pair) {
-      fail Mistake.pair_named_twice(speed.pair)
-    }
-  }
-}
-
-fn Options.check_keep(self) {
-  claim succeeds == @names_parts_once()
-
-  for at, kept in @keep {
-    if kept.part.pair > @pairs.value { fail Mistake.no_such_part(kept.part, @pairs.value) }
-    if @keep[..at].any(earlier => earlier.part == kept.part) {
-      fail Mistake.part_named_twice(kept.part)
-    }
-  }
 }
 
 fn Options.kept_teeth(self, part: Part) -> Teeth? {
   @keep.first_where(kept => kept.part == part)?.teeth
 }
 
-fn Options.for_pair<T: Copy>(self, at: Int, option: Literal, values: [T]) -> T {
-  require 0 <= at < @pairs.value
+// A limit that was given once serves every pair.
+fn for_pair<T: Copy>(at: Size, values: [T]) -> T {
+  proved require values.size == 1 or at < values.size
 
-  if values.size == 1 { return values[0] }
-  if values.size != @pairs.value { fail Mistake.miscounted(option, values.size, @pairs.value) }
-
-  values[at]
+  if values.size == 1 { values[0] } else { values[at] }
 }

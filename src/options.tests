@@ -1,15 +1,21 @@
 import ./helpers { limits, number, request_for, span }
 
-fn request_of(line: Str) -> Request {
-  cli.parse<Options>("geartrain", line.words().list()).request()
+fn options_of(line: Str) -> Options {
+  options = cli.parse<Options>("geartrain", line.words().list())
+  mistake.check(options)
+  options
 }
+
+fn request_of(line: Str) -> Request { options_of(line).request() }
 
 const valid =
   "--beats 18000 --escape 15 --pairs 2 --wheels 60-90 --pinions 8 --module 1 --distance 9"
 
+fn ranking_of(more: Str) -> Ranking? { options_of("{valid} {more}").ranking() }
+
 // Returns the message for the valid command line, with one part of it replaced.
 fn refusal(part: Str, replacement: Str) -> Text {
-  _ = request_of(valid.replace(part, replacement)) catch e { return "{e}" }
+  _ = options_of(valid.replace(part, replacement)) catch e { return "{e}" }
   "accepted"
 }
 
@@ -57,6 +63,21 @@ test "a count of teeth or pairs is plain digits" {
     each(("--escape", "15", "such as 3 or 15"), ("--pairs", "2", "from 1 to 100"))
   bad = each("+{count}", "-{count}", "{count}.0", "1e1", "1,000", "", "9223372036854775808")
   expect refusal("{option} {count}", "{option}={bad}") == "{option} must be a whole number {hint}"
+}
+
+test "of several mistakes, the same one is always reported" {
+  mistakes = [
+    ("--turns 3:60", "--turns names"),
+    ("--keep wheel3=80", "--keep names"),
+    ("--wheels 70 --wheels 80", "--wheels was"),
+    ("--pinions 7 --pinions 6", "--pinions was"),
+    ("--module 2 --module 3", "--module was"),
+    ("--distance 8 --distance 7", "--distance was"),
+    ("--by size", "--by needs"),
+  ]
+  first = each(0..mistakes.size)
+  more = mistakes[first..].reversed().map(((option, _)) => "{option}").join(" ")
+  expect refusal("--pairs 2", "--pairs 2 {more}").starts_with(mistakes[first].1)
 }
 
 test "speeds may be given for several pairs, in any order" {
@@ -115,10 +136,6 @@ test "a kept part that's missing, or named twice, is refused" {
   again = each("wheel1=80", "wheel01=81")
   expect refusal("--pairs 2", "--pairs 2 --keep wheel1=80 --keep pinion1=8 --keep {again}")
     == "--keep names wheel1 twice"
-}
-
-fn ranking_of(more: Str) -> Ranking? {
-  cli.parse<Options>("geartrain", "{valid} {more}".words().list()).ranking()
 }
 
 test "--best ranks by pinion, spread and size, unless --by says otherwise" {
