@@ -9,8 +9,8 @@ import big { Integer }
 import ./fraction
 import ./teeth { Span, Teeth, comes_before, fits_from, product_from }
 
-pub type Factorings { spans: Spans, branches: List<Branch> }
-  claim every branch in @branches { branch.chosen.size <= @spans.all.size }
+pub type Factorings { constraints: Constraints, branches: List<Branch> }
+  claim every branch in @branches { branch.chosen.size <= @constraints.spans.size }
   claim has_first_on_top(@branches)
 
 // The first few wheels, and what the others have to multiply to.
@@ -19,20 +19,20 @@ type Branch { chosen: List<Teeth>, rest: Integer }
 // The wheels from position `at` on have to multiply to `rest`.
 pub data Mark { at: Size, rest: Integer }
 
-// `least[i]` and `most[i]` bound the product of the wheels from position i on, and `needed[i]`
-// divides it.
-type Spans {
-  all: List<Span>,
+// What the wheels have to meet, and what follows from that: `least[i]` and `most[i]` bound the
+// product of the wheels from position i on, and `needed[i]` divides it.
+type Constraints {
+  spans: List<Span>,
   marks: List<Mark>,
   least: List<Integer>,
   most: List<Integer>,
   needed: List<Integer>,
 }
-  claim are_sound(@marks, @all)
-  claim @least.size == @all.size + 1 and @most.size == @all.size + 1
-  claim every i in 0..=@all.size { are_bounds(@least[i], @most[i], @all, @marks, i) }
-  claim @needed.size == @all.size + 1
-  claim every i, factor in @needed { is_needed(factor, @all, @marks, i) }
+  claim are_sound(@marks, @spans)
+  claim @least.size == @spans.size + 1 and @most.size == @spans.size + 1
+  claim every i in 0..=@spans.size { are_bounds(@least[i], @most[i], @spans, @marks, i) }
+  claim @needed.size == @spans.size + 1
+  claim every i, factor in @needed { is_needed(factor, @spans, @marks, i) }
 
 pub spec fn is_factoring(wheels: [Teeth], product: Int, spans: [Span], marks: [Mark]) -> Bool {
   fits_from(wheels, spans, 0)
@@ -69,14 +69,14 @@ spec fn is_needed(factor: Integer, spans: [Span], marks: [Mark], at: Int) -> Boo
 
 // How many more times `next` will return these wheels.
 pub spec fn Factorings.pending(self, wheels: [Teeth]) -> Int {
-  @branches.count(branch => branch.leads_to(wheels, @spans))
+  @branches.count(branch => branch.leads_to(wheels, @constraints))
 }
 
 // A limit on how many more branches will be looked at.
 pub spec fn Factorings.work_left(self) -> Int {
   claim result >= 0
 
-  work_in(@branches, @spans.all)
+  work_in(@branches, @constraints.spans)
 }
 
 pub fn Factorings.new(product: Integer, spans: [Span], marks: [Mark]) -> Factorings {
@@ -85,7 +85,10 @@ pub fn Factorings.new(product: Integer, spans: [Span], marks: [Mark]) -> Factori
     result.pending(wheels) == Int(is_factoring(wheels, product.value(), spans, marks))
   }
 
-  Factorings { spans: Spans(spans, marks), branches: [Branch { chosen: [], rest: product }] }
+  Factorings {
+    constraints: Constraints(spans, marks),
+    branches: [Branch { chosen: [], rest: product }],
+  }
 }
 
 pub Factorings is Iterator {
@@ -111,9 +114,9 @@ pub Factorings is Iterator {
       invariant @work_left() <= (old self).work_left()
       invariant every wheels: List<Teeth> { @pending(wheels) == (old self).pending(wheels) }
 
-      if not @spans.could_finish(branch) { continue }
-      if branch.chosen.size < @spans.all.size {
-        @spans.split(branch, edit @branches)
+      if not @constraints.could_finish(branch) { continue }
+      if branch.chosen.size < @constraints.spans.size {
+        @constraints.split(branch, edit @branches)
       } else if branch.rest.to_int() == 1 {
         return branch.chosen
       }
@@ -123,9 +126,9 @@ pub Factorings is Iterator {
   }
 }
 
-fn Spans.new(spans: [Span], marks: [Mark]) -> Spans {
+fn Constraints.new(spans: [Span], marks: [Mark]) -> Constraints {
   proved require are_sound(marks, spans)
-  claim result.all == spans and result.marks == marks
+  claim result.spans == spans and result.marks == marks
 
   var least = blank_products(spans), most = copy least
   for at in reverse 0..spans.size {
@@ -140,7 +143,13 @@ fn Spans.new(spans: [Span], marks: [Mark]) -> Spans {
     }
   }
 
-  Spans { all: copy spans, marks: copy marks, least, most, needed: needed_factors(spans, marks) }
+  Constraints {
+    spans: copy spans,
+    marks: copy marks,
+    least,
+    most,
+    needed: needed_factors(spans, marks),
+  }
 }
 
 // Returns a factor that's sure to divide the product of the wheels from each position on. It's the
@@ -177,8 +186,8 @@ fn blank_products(spans: [Span]) -> List<Integer> {
 
 // Returns false if the branch misses a mark that it has reached, or has used a factor that the
 // later wheels need.
-fn Spans.could_finish(self, branch: Branch) -> Bool {
-  require branch.chosen.size <= @all.size
+fn Constraints.could_finish(self, branch: Branch) -> Bool {
+  require branch.chosen.size <= @spans.size
   claim if result { branch.meets_here(@marks) }
   claim every wheels: List<Teeth> {
     if branch.leads_to(wheels, self) { result }
@@ -196,18 +205,19 @@ spec fn Branch.meets_here(self, marks: [Mark]) -> Bool {
 }
 
 // Pushes a branch for each wheel that could come next, with the smallest on top.
-fn Spans.split(self, branch: Branch, edit branches: List<Branch>) {
-  require branch.chosen.size < @all.size
+fn Constraints.split(self, branch: Branch, edit branches: List<Branch>) {
+  require branch.chosen.size < @spans.size
   proved require has_first_on_top(branches + [branch]) and branch.meets_here(@marks)
   claim has_first_on_top(branches)
-  claim every each in branches { (old branches).has(each) or each.chosen.size <= @all.size }
+  claim every each in branches { (old branches).has(each) or each.chosen.size <= @spans.size }
   claim every wheels: List<Teeth> {
     branches.count(each => each.leads_to(wheels, self))
       == (old branches).count(each => each.leads_to(wheels, self))
         + Int(branch.leads_to(wheels, self))
   }
 
-  claim work_in(branches, @all) < work_in(old branches, @all) + tree_size(@all, branch.chosen.size)
+  claim work_in(branches, @spans)
+    < work_in(old branches, @spans) + tree_size(@spans, branch.chosen.size)
 
   at = branch.chosen.size
   span = @worth_trying(at, branch.rest) else return
@@ -219,8 +229,8 @@ fn Spans.split(self, branch: Branch, edit branches: List<Branch>) {
       }
     }
 
-    invariant work_in(branches, @all)
-      <= work_in(old branches, @all) + (span.high - wheel) * tree_size(@all, at + 1)
+    invariant work_in(branches, @spans)
+      <= work_in(old branches, @spans) + (span.high - wheel) * tree_size(@spans, at + 1)
     invariant every wheels: List<Teeth> {
       branches.count(each => each.leads_to(wheels, self))
         == (old branches).count(each => each.leads_to(wheels, self))
@@ -236,18 +246,18 @@ fn Spans.split(self, branch: Branch, edit branches: List<Branch>) {
 }
 
 // Returns the wheels at position `at` that leave the later wheels a product within their extremes.
-fn Spans.worth_trying(self, at: Size, rest: Integer) -> Span? {
-  require at < @all.size
-  claim if result is some(span) { @all[at].has(span.low) and @all[at].has(span.high) }
+fn Constraints.worth_trying(self, at: Size, rest: Integer) -> Span? {
+  require at < @spans.size
+  claim if result is some(span) { @spans[at].has(span.low) and @spans[at].has(span.high) }
   claim every wheels: List<Teeth> {
-    if fits_from(wheels, @all, at)
+    if fits_from(wheels, @spans, at)
         and meets_from(wheels, @marks, at)
         and product_from(wheels, at) == rest.value() {
       result is some(span) and span.has(wheels[at])
     }
   }
 
-  large_enough = try @all[at].reaching(rest, @most[at + 1])
+  large_enough = try @spans[at].reaching(rest, @most[at + 1])
   large_enough.not_passing(rest, @least[at + 1])
 }
 
@@ -267,10 +277,10 @@ fn exact_quotient(product: Integer, wheel: Teeth) -> Integer? {
   fraction.whole_quotient(product, Integer.from_int(wheel))
 }
 
-spec fn Branch.leads_to(self, wheels: [Teeth], spans: Spans) -> Bool {
+spec fn Branch.leads_to(self, wheels: [Teeth], constraints: Constraints) -> Bool {
   @chosen.is_prefix_of(wheels)
-    and fits_from(wheels, spans.all, @chosen.size)
-    and meets_from(wheels, spans.marks, @chosen.size)
+    and fits_from(wheels, constraints.spans, @chosen.size)
+    and meets_from(wheels, constraints.marks, @chosen.size)
     and product_from(wheels, @chosen.size) == @rest.value()
 }
 

@@ -88,7 +88,7 @@ spec fn works_from_scratch(request: Request, train: Train) -> Bool {
   request.is_timed_by(train) and every at, limits in request.pairs {
     limits.wheels.has(train.wheels[at])
       and limits.pinions.has(train.pinions[at])
-      and limits.is_in_reach(train.wheels[at] + train.pinions[at])
+      and limits.fits_distance(train.wheels[at] + train.pinions[at])
   }
 }
 

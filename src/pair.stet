@@ -45,7 +45,7 @@ pub data Limits {
 
 // The rule for a pair, as SPEC.md gives it. A kept part narrows the limits, and never widens them.
 pub spec fn Limits.allows(self, wheel: Teeth, pinion: Teeth) -> Bool {
-  @allows_wheel(wheel) and @allows_pinion(pinion) and @is_in_reach(wheel + pinion)
+  @allows_wheel(wheel) and @allows_pinion(pinion) and @fits_distance(wheel + pinion)
 }
 
 spec fn Limits.allows_wheel(self, wheel: Int) -> Bool {
@@ -57,7 +57,7 @@ spec fn Limits.allows_pinion(self, pinion: Teeth) -> Bool {
 }
 
 // Whether low <= module * combined_teeth / 2 <= high, with the denominators multiplied out.
-pub spec fn Limits.is_in_reach(self, combined_teeth: Int) -> Bool {
+pub spec fn Limits.fits_distance(self, combined_teeth: Int) -> Bool {
   above = @module.numerator.value() * combined_teeth
   below = @module.denominator.value() * 2
   low = @distances.low
@@ -127,7 +127,7 @@ pub fn Limits.wheels_to_try(self) -> Span? {
 fn Limits.wheels_for(self, pinion: Teeth) -> Span? {
   claim every wheel: Int {
     (result is some(span) and span.has(wheel))
-      == (@allows_wheel(wheel) and @is_in_reach(wheel + pinion))
+      == (@allows_wheel(wheel) and @fits_distance(wheel + pinion))
   }
 
   wheels = try @wheels_to_try()

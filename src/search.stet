@@ -6,6 +6,7 @@
 import big { Integer }
 import ./factoring { Factorings, Mark, meets_from }
 import ./fraction { Fraction }
+import ./menu { Menu, follows, is_selection }
 import ./pair { Choice, has_rising_pinions }
 import ./speed { Speed }
 import ./stage { Stage }
@@ -13,22 +14,22 @@ import ./teeth { Teeth, comes_before, fits_from, product_from }
 import ./train { Request, Train, is_ratio, wheel_product }
 
 // `plans` is a stack of what's still to be tried, and `batch` is the plan that's being factored.
-pub type Search { menu: Menu, stages: List<Stage>, plans: List<Plan>, batch: Batch? = none }
-  claim every plan in @plans { plan.chosen.size <= @menu.choices.size }
-  claim every each in @stages { each.belongs_to(@menu.request, @menu.choices) }
+pub type Search { problem: Problem, stages: List<Stage>, plans: List<Plan>, batch: Batch? = none }
+  claim every plan in @plans { plan.chosen.size <= @problem.menu.size }
+  claim every each in @stages { each.belongs_to(@problem.request, @problem.menu) }
   claim has_first_on_top(@plans)
   claim if @batch is some(batch) { is_before_all(batch.pinions, @plans) }
 
-// A request, its gear ratio, and the choices for each of its pairs.
-type Menu { request: Request, ratio: Fraction, choices: List<List<Choice>> }
+// A request, with the gear ratio and the menu that are worked out from it.
+type Problem { request: Request, ratio: Fraction, menu: Menu }
   claim every train: Train {
     @request.is_rate_of(train) == is_ratio(train.wheels, train.pinions, @ratio)
   }
-  claim @choices.size == @request.pairs.size
-  claim every choices in @choices { has_rising_pinions(choices) }
+  claim @menu.size == @request.pairs.size
+  claim every choices in @menu { has_rising_pinions(choices) }
   claim every i, limits in @request.pairs {
     every wheel: Teeth, pinion: Teeth {
-      @choices[i].count(choice => choice.offers(wheel, pinion)) == Int(limits.allows(wheel, pinion))
+      @menu[i].count(choice => choice.offers(wheel, pinion)) == Int(limits.allows(wheel, pinion))
     }
   }
 
@@ -40,25 +41,25 @@ type Batch { pinions: List<Teeth>, wheels: Factorings }
 
 // How many more times `next` will return this train.
 pub spec fn Search.pending(self, train: Train) -> Int {
-  @plans.count(plan => plan.leads_to(train, @menu.request)) + pending_in(@batch, train)
+  @plans.count(plan => plan.leads_to(train, @problem.request)) + pending_in(@batch, train)
 }
 
 // Limits on the plans that are still to be looked at, and on the work that's left in the batch.
 pub spec fn Search.work_left(self) -> (Int, Int) {
   claim result.0 >= 0 and result.1 >= 0
 
-  (@menu.work_in(@plans), if @batch is some(batch) { batch.wheels.work_left() } else { 0 })
+  (@problem.work_in(@plans), if @batch is some(batch) { batch.wheels.work_left() } else { 0 })
 }
 
 pub fn Search.new(request: Request) -> Search {
   claim every train: Train { result.pending(train) == Int(request.is_met_by(train)) }
 
-  choices = request.pairs.map(limits => limits.choices())
-  menu = Menu { request, ratio: request.gear_ratio(), choices }
-  stages = stage.stages_of(request, menu.choices)
-  proof menu.stages_accept(stages, Plan { chosen: [] })
-  if not stage.could_all_work(stages) { return Search { menu, stages, plans: [] } }
-  Search { menu, stages, plans: [Plan { chosen: [] }] }
+  menu = request.pairs.map(limits => limits.choices())
+  problem = Problem { request, ratio: request.gear_ratio(), menu }
+  stages = stage.stages_of(request, problem.menu)
+  proof problem.stages_accept(stages, Plan { chosen: [] })
+  if not stage.could_all_work(stages) { return Search { problem, stages, plans: [] } }
+  Search { problem, stages, plans: [Plan { chosen: [] }] }
 }
 
 pub Search is Iterator {
@@ -84,26 +85,26 @@ pub Search is Iterator {
       invariant every train: Train { @pending(train) == (old self).pending(train) }
 
       if edit @batch is some(batch) {
-        proof @menu.plans_come_later(batch.pinions, @plans)
+        proof @problem.plans_come_later(batch.pinions, @plans)
         if batch.wheels.next() is some(wheels) { return Train { wheels, pinions: batch.pinions } }
       }
 
       plan = try @plans.pop()
-      proof @menu.stages_accept(@stages, plan)
+      proof @problem.stages_accept(@stages, plan)
       if not stage.could_start_with(edit @stages, plan.chosen) { continue }
-      if plan.chosen.size < @menu.choices.size {
-        @menu.split(plan, stage.choices_after(@stages, @menu.choices, plan.chosen), edit @plans)
+      if plan.chosen.size < @problem.menu.size {
+        @problem.split(plan, stage.choices_after(@stages, @problem.menu, plan.chosen), edit @plans)
       } else {
-        @batch = @menu.batch_for(plan)
+        @batch = @problem.batch_for(plan)
       }
     }
   }
 }
 
 // Pushes a plan for each of these choices for the next pair, with the smallest pinion on top.
-fn Menu.split(self, plan: Plan, choices: [Choice], edit plans: List<Plan>) {
-  require plan.chosen.size < @choices.size
-  proved require stage.is_selection(choices, @choices[plan.chosen.size])
+fn Problem.split(self, plan: Plan, choices: [Choice], edit plans: List<Plan>) {
+  require plan.chosen.size < @menu.size
+  proved require is_selection(choices, @menu[plan.chosen.size])
   proved require every train: Train {
     if plan.leads_to(train, @request) {
       any choice in choices {
@@ -120,7 +121,7 @@ fn Menu.split(self, plan: Plan, choices: [Choice], edit plans: List<Plan>) {
     }
   }
 
-  claim every each in plans { (old plans).has(each) or each.chosen.size <= @choices.size }
+  claim every each in plans { (old plans).has(each) or each.chosen.size <= @menu.size }
   claim every train: Train {
     plans.count(each => each.leads_to(train, @request))
       == (old plans).count(each => each.leads_to(train, @request))
@@ -158,8 +159,8 @@ fn Menu.split(self, plan: Plan, choices: [Choice], edit plans: List<Plan>) {
 }
 
 // Returns none if a product of wheels wouldn't be a whole number.
-fn Menu.batch_for(self, plan: Plan) -> Batch? {
-  require plan.chosen.size == @choices.size
+fn Problem.batch_for(self, plan: Plan) -> Batch? {
+  require plan.chosen.size == @menu.size
   claim if result is some(batch) { batch.pinions == plan.pinions() }
   claim every train: Train {
     pending_in(result, train) == Int(plan.leads_to(train, @request))
@@ -212,22 +213,22 @@ fn mark_for(speed: Speed, pinions: [Teeth], total: Integer) -> Mark? {
   if rest.is_zero() { none } else { Mark { at: speed.pair, rest } }
 }
 
-proof fn Menu.stages_accept(self, stages: [Stage], plan: Plan) {
-  require every each in stages { each.belongs_to(@request, @choices) }
+proof fn Problem.stages_accept(self, stages: [Stage], plan: Plan) {
+  require every each in stages { each.belongs_to(@request, @menu) }
   claim every train: Train {
     if plan.leads_to(train, @request) {
       every each in stages { each.accepts(train, plan.chosen) }
     }
   } by {
-    prove stage.follows(train, plan.chosen, @choices)
+    prove follows(train, plan.chosen, @menu)
     prove every each in stages { each.accepts(train, plan.chosen) } by {
-      stage.accepts_its_trains(each, @request, @choices, train, plan.chosen)
+      stage.accepts_its_trains(each, @request, @menu, train, plan.chosen)
     }
   }
 }
 
-proof fn Menu.plans_come_later(self, pinions: [Teeth], plans: [Plan]) {
-  require is_before_all(pinions, plans), every plan in plans { plan.chosen.size <= @choices.size }
+proof fn Problem.plans_come_later(self, pinions: [Teeth], plans: [Plan]) {
+  require is_before_all(pinions, plans), every plan in plans { plan.chosen.size <= @menu.size }
   claim every later: Train {
     if plans.count(plan => plan.leads_to(later, @request)) > 0 {
       comes_before(pinions, later.pinions)
@@ -269,16 +270,16 @@ spec fn has_first_on_top(plans: [Plan]) -> Bool {
   }
 }
 
-spec fn Menu.work_in(self, plans: [Plan]) -> Int {
+spec fn Problem.work_in(self, plans: [Plan]) -> Int {
   claim result >= 0
 
   plans.sum(plan => @tree_size(plan.chosen.size))
 }
 
 // A limit on the plans that grow from one with `depth` choices, counting itself.
-spec fn Menu.tree_size(self, depth: Int) -> Int {
-  decreases @choices.size - depth
+spec fn Problem.tree_size(self, depth: Int) -> Int {
+  decreases @menu.size - depth
   claim result >= 1
 
-  if 0 <= depth < @choices.size { 1 + @choices[depth].size * @tree_size(depth + 1) } else { 1 }
+  if 0 <= depth < @menu.size { 1 + @menu[depth].size * @tree_size(depth + 1) } else { 1 }
 }

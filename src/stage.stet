@@ -5,7 +5,8 @@
 // no fixed speed, the whole train is one stage.
 import ./factoring { Factorings }
 import ./fraction { Fraction }
-import ./pair { Choice, has_rising_pinions }
+import ./menu { Menu, follows, is_selection }
+import ./pair { Choice }
 import ./reach
 import ./supply
 import ./teeth { Span }
@@ -16,12 +17,11 @@ import ./train { Request, Train, is_ratio, wheel_product }
 const most_memory = 600_000
 const memory_per_entry = 10  // for its key and its lists
 
-// `start` is the position of the stage's first pair, and `menu` has the choices for each of its
-// pairs.
+// `start` is the position of the stage's first pair, and `menu` has just the stage's own pairs.
 pub type Stage {
   start: Size,
   ratio: Fraction,
-  menu: List<List<Choice>>,
+  menu: Menu,
   tried: Map<List<Choice>, Tried> = Map(),  // by the choices for the pairs before
   memory: Int = 0,                          // how much `tried` takes
   depth: Size,                              // how many of the pairs `tried` has room for
@@ -31,7 +31,7 @@ pub type Stage {
 // A pair's first `count` choices have been tried, and `working` has those that lead to a train.
 type Tried { count: Size = 0, working: List<Choice> = [] }
 
-spec fn Tried.is_sound(self, before: [Choice], ratio: Fraction, menu: [List<Choice>]) -> Bool {
+spec fn Tried.is_sound(self, before: [Choice], ratio: Fraction, menu: Menu) -> Bool {
   at = before.size
   at < menu.size
     and @count <= menu[at].size
@@ -45,38 +45,20 @@ spec fn Tried.is_sound(self, before: [Choice], ratio: Fraction, menu: [List<Choi
     }
 }
 
-// Whether these are some of the choices, and their pinions still rise.
-pub spec fn is_selection(selected: [Choice], choices: [Choice]) -> Bool {
-  selected.size <= choices.size
-    and (has_rising_pinions(selected) or not has_rising_pinions(choices))
-    and every choice in selected { choices.has(choice) }
-}
-
 // Whether the stage has these pairs' choices, and every train with the right speeds has its ratio.
-pub spec fn Stage.belongs_to(self, request: Request, menu: [List<Choice>]) -> Bool {
+pub spec fn Stage.belongs_to(self, request: Request, menu: Menu) -> Bool {
   @is_cut_from(menu) and every train: Train {
     if request.is_timed_by(train) { train.has_ratio(@start, @start + @menu.size, @ratio) }
   }
 }
 
-pub spec fn Stage.is_cut_from(self, menu: [List<Choice>]) -> Bool {
+pub spec fn Stage.is_cut_from(self, menu: Menu) -> Bool {
   @start + @menu.size <= menu.size and @menu == menu[@start..@start + @menu.size]
-}
-
-// Whether each of the train's first few pairs is the one chosen, and each other is on the menu.
-pub spec fn follows(train: Train, chosen: [Choice], menu: [List<Choice>]) -> Bool {
-  train.wheels.size == menu.size and train.pinions.size == menu.size and every i, choices in menu {
-    if i < chosen.size {
-      chosen[i].offers(train.wheels[i], train.pinions[i])
-    } else {
-      any choice in choices { choice.offers(train.wheels[i], train.pinions[i]) }
-    }
-  }
 }
 
 // Returns the stages in order. If the last pair's speed is fixed, the last stage has no pairs, and
 // works only if that speed agrees with the beat rate.
-pub fn stages_of(request: Request, menu: [List<Choice>]) -> List<Stage> {
+pub fn stages_of(request: Request, menu: Menu) -> List<Stage> {
   proved require menu.size == request.pairs.size
   claim every stage in result { stage.belongs_to(request, menu) }
 
@@ -105,7 +87,7 @@ spec fn has_speed(request: Request, count: Int, speed: Fraction) -> Bool {
 
 fn stage_between(
   request: Request,
-  menu: [List<Choice>],
+  menu: Menu,
   start: Size,
   entering: Fraction,
   end: Size,
@@ -164,7 +146,7 @@ pub fn could_start_with(edit stages: [Stage], chosen: [Choice]) -> Bool {
 
 // Returns the choices to try for the pair after these. The search comes back to a later stage for
 // each set of pinions before it, and is then given only the choices that worked the first time.
-pub fn choices_after(stages: [Stage], menu: [List<Choice>], chosen: [Choice]) -> [Choice] {
+pub fn choices_after(stages: [Stage], menu: Menu, chosen: [Choice]) -> [Choice] {
   proved require chosen.size < menu.size and every stage in stages { stage.is_cut_from(menu) }
   claim is_selection(result, menu[chosen.size])
   claim every train: Train {
@@ -256,7 +238,7 @@ pub spec fn Stage.accepts(self, train: Train, chosen: [Choice]) -> Bool {
 pub proof fn accepts_its_trains(
   stage: Stage,
   request: Request,
-  menu: [List<Choice>],
+  menu: Menu,
   train: Train,
   chosen: [Choice],
 ) {

@@ -1,7 +1,7 @@
 import ./helpers { limits, request_for, span }
 
 // Goes through the stages as the search does, and returns each set of choices that they accept.
-fn walk(edit stages: [Stage], menu: [List<Choice>], chosen: [Choice]) -> List<List<Choice>> {
+fn walk(edit stages: [Stage], menu: Menu, chosen: [Choice]) -> List<List<Choice>> {
   if not could_start_with(edit stages, chosen) { return [] }
   if chosen.size == menu.size { return [copy chosen] }
   var sets = List<List<Choice>>()

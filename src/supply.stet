@@ -5,6 +5,7 @@
 // with just one count, such as a kept part, brings factors that the other side has to supply too.
 import big { Integer }
 import ./fraction { Fraction }
+import ./menu { Menu, follows }
 import ./pair { Choice }
 import ./reach
 import ./teeth { Span, Teeth, fits_from, product_from }
@@ -13,25 +14,18 @@ import ./train { Train, is_ratio }
 // A wider range of wheels is left to the search, since its common multiple is slow to work out.
 const widest_range = 10_000
 
-// Whether each of the train's pairs is among the choices for it.
-pub spec fn is_on_offer(train: Train, menu: [List<Choice>]) -> Bool {
-  train.wheels.size == menu.size and train.pinions.size == menu.size and every i, choices in menu {
-    any choice in choices { choice.offers(train.wheels[i], train.pinions[i]) }
-  }
-}
-
 // Returns false if the ratio needs a factor more often than the wheels, or the pinions, can have
 // it.
-pub fn has_factors_for(ratio: Fraction, menu: [List<Choice>]) -> Bool {
+pub fn has_factors_for(ratio: Fraction, menu: Menu) -> Bool {
   claim every train: Train {
-    if is_ratio(train.wheels, train.pinions, ratio) and is_on_offer(train, menu) { result }
+    if is_ratio(train.wheels, train.pinions, ratio) and follows(train, [], menu) { result }
   }
 
   var wheel_spans = List<Span>(), pinion_spans = List<Span>()
   for at, choices in menu {
     invariant wheel_spans.size == at and pinion_spans.size == at
     invariant every train: Train {
-      if is_on_offer(train, menu) {
+      if follows(train, [], menu) {
         every i in 0..at {
           wheel_spans[i].has(train.wheels[i]) and pinion_spans[i].has(train.pinions[i])
         }
