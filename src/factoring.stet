@@ -59,7 +59,7 @@ spec fn are_bounds(least: Integer, most: Integer, spans: [Span], marks: [Mark], 
   }
 }
 
-spec fn is_needed(factor: Integer, spans: [Span], marks: [Mark], at: Int) -> Bool {
+pub spec fn is_needed(factor: Integer, spans: [Span], marks: [Mark], at: Int) -> Bool {
   factor.value() >= 1 and every wheels: List<Teeth> {
     if fits_from(wheels, spans, at) and meets_from(wheels, marks, at) {
       product_from(wheels, at) % factor.value() == 0
@@ -152,10 +152,9 @@ fn Constraints.new(spans: [Span], marks: [Mark]) -> Constraints {
   }
 }
 
-// Returns a factor that's sure to divide the product of the wheels from each position on. It's the
-// nearest mark's product, times each wheel before that which has just one count, as a kept one
-// does.
-fn needed_factors(spans: [Span], marks: [Mark]) -> List<Integer> {
+// Returns a factor that's sure to divide the product of the gears from each position on. It's the
+// nearest mark's product, times each gear before that which has just one count, as a kept one does.
+pub fn needed_factors(spans: [Span], marks: [Mark]) -> List<Integer> {
   proved require are_sound(marks, spans)
   claim result.size == spans.size + 1
   claim every i, factor in result { is_needed(factor, spans, marks, i) }

@@ -1,36 +1,25 @@
 // A quick test that rules out many trains at once, by the slowest and the fastest among them.
 import big { Integer }
+import ./bounds { train_bounds }
 import ./fraction { Fraction }
+import ./menu { Menu, follows }
 import ./pair { Choice }
-import ./teeth { Span, Teeth, fits_from, least_from, most_from }
+import ./teeth { Span, fits_from, least_from, most_from }
 import ./train { Train, is_ratio }
 
-pub data Bounds { wheels: Span, pinions: Span }
-
-// Returns the narrowest bounds around all the choices, or none if there are no choices.
-pub fn bounds_of(choices: [Choice]) -> Bounds? {
-  claim every choice in choices { result is some(bounds) and bounds.covers(choice) }
-
-  first = try choices.first()
-  var wheels = first.wheels, pinions = only(first.pinion)
-  for choice in choices {
-    wheels = around(wheels, choice.wheels)
-    pinions = around(pinions, only(choice.pinion))
+// Returns false if no train that starts with these choices can have the ratio, since all are too
+// fast or all too slow.
+pub fn could_reach(ratio: Fraction, menu: Menu, chosen: [Choice]) -> Bool {
+  claim every train: Train {
+    if is_ratio(train.wheels, train.pinions, ratio) and follows(train, chosen, menu) { result }
   }
 
-  Bounds { wheels, pinions }
+  bounds = train_bounds(menu, chosen) else return false
+  is_between_extremes(ratio, bounds.wheels, bounds.pinions)
 }
-
-pub spec fn Bounds.covers(self, choice: Choice) -> Bool {
-  @pinions.has(choice.pinion) and @wheels.has(choice.wheels.low) and @wheels.has(choice.wheels.high)
-}
-
-fn only(count: Teeth) -> Span { Span { low: count, high: count } }
-
-fn around(a: Span, b: Span) -> Span { Span { low: min(a.low, b.low), high: max(a.high, b.high) } }
 
 // Returns false if even the slowest train with these counts is too fast, or the fastest too slow.
-pub fn is_between_extremes(ratio: Fraction, wheels: [Span], pinions: [Span]) -> Bool {
+fn is_between_extremes(ratio: Fraction, wheels: [Span], pinions: [Span]) -> Bool {
   claim every train: Train {
     if is_ratio(train.wheels, train.pinions, ratio)
         and fits_from(train.wheels, wheels, 0)

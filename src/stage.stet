@@ -7,9 +7,8 @@ import ./factoring { Factorings }
 import ./fraction { Fraction }
 import ./menu { Menu, follows, is_selection }
 import ./pair { Choice }
-import ./reach
+import ./reach { could_reach }
 import ./supply
-import ./teeth { Span }
 import ./train { Request, Train, is_ratio, wheel_product }
 
 // A stage's memory is measured in choices, and is limited so that it doesn't grow with the trains.
@@ -114,7 +113,7 @@ pub fn could_all_work(stages: [Stage]) -> Bool {
   }
 
   for stage in stages {
-    if not stage.could_reach_ratio([]) { return false }
+    if not could_reach(stage.ratio, stage.menu, []) { return false }
     if not supply.has_factors_for(stage.ratio, stage.menu) { return false }
   }
 
@@ -138,7 +137,7 @@ pub fn could_start_with(edit stages: [Stage], chosen: [Choice]) -> Bool {
 
   // The search goes through the first stage just once, so looking ahead in it would save nothing.
   if own.size < stage.menu.size {
-    stage.could_reach_ratio(own)
+    could_reach(stage.ratio, stage.menu, own)
   } else {
     is_alone or stage.works_with(own)
   }
@@ -265,7 +264,7 @@ fn Stage.works_with(self, chosen: [Choice]) -> Bool {
   }
 
   if chosen.size < @menu.size {
-    if not @could_reach_ratio(chosen) { return false }
+    if not could_reach(@ratio, @menu, chosen) { return false }
     for choice in @menu[chosen.size] {
       if @works_with(chosen + [choice]) { return true }
     }
@@ -276,29 +275,4 @@ fn Stage.works_with(self, chosen: [Choice]) -> Bool {
   total = wheel_product(@ratio, chosen.map(choice => choice.pinion)) else return false
   var wheels = Factorings(total, chosen.map(choice => choice.wheels), [])
   wheels.next() is not none
-}
-
-fn Stage.could_reach_ratio(self, chosen: [Choice]) -> Bool {
-  claim every part: Train {
-    if @is_met_by(part, chosen) { result }
-  }
-
-  var wheels = List<Span>(), pinions = List<Span>()
-  for at, choices in @menu {
-    invariant wheels.size == at and pinions.size == at
-    invariant every part: Train {
-      if @is_met_by(part, chosen) {
-        every i in 0..at {
-          wheels[i].has(part.wheels[i]) and pinions[i].has(part.pinions[i])
-        }
-      }
-    }
-
-    open = if at < chosen.size { chosen[at..=at] } else { choices[..] }
-    bounds = reach.bounds_of(open) else return false
-    wheels.push(bounds.wheels)
-    pinions.push(bounds.pinions)
-  }
-
-  reach.is_between_extremes(@ratio, wheels, pinions)
 }

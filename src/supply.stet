@@ -4,10 +4,11 @@
 // gear supplies no more than the least common multiple of all the counts that it could have. A gear
 // with just one count, such as a kept part, brings factors that the other side has to supply too.
 import big { Integer }
+import ./bounds { pair_bounds, train_bounds }
+import ./factoring { needed_factors }
 import ./fraction { Fraction }
 import ./menu { Menu, follows }
 import ./pair { Choice }
-import ./reach
 import ./teeth { Span, Teeth, fits_from, product_from }
 import ./train { Train, is_ratio }
 
@@ -21,28 +22,13 @@ pub fn has_factors_for(ratio: Fraction, menu: Menu) -> Bool {
     if is_ratio(train.wheels, train.pinions, ratio) and follows(train, [], menu) { result }
   }
 
-  var wheel_spans = List<Span>(), pinion_spans = List<Span>()
-  for at, choices in menu {
-    invariant wheel_spans.size == at and pinion_spans.size == at
-    invariant every train: Train {
-      if follows(train, [], menu) {
-        every i in 0..at {
-          wheel_spans[i].has(train.wheels[i]) and pinion_spans[i].has(train.pinions[i])
-        }
-      }
-    }
-
-    bounds = reach.bounds_of(choices) else return false
-    wheel_spans.push(bounds.wheels)
-    pinion_spans.push(bounds.pinions)
-  }
-
+  bounds = train_bounds(menu, []) else return false
   (above, below) = (ratio.numerator, ratio.denominator)
   pinions = menu.map(choices => choices.map(choice => choice.pinion))
-  if not could_balance(pinions, above, below, fixed_product(wheel_spans)) { return false }
-  if wheel_spans.any(span => span.high - span.low > widest_range) { return true }
+  if not could_balance(pinions, above, below, fixed_product(bounds.wheels)) { return false }
+  if bounds.wheels.any(span => span.high - span.low > widest_range) { return true }
   wheels = menu.map(choices => fitting_wheels(choices))
-  could_balance(wheels, below, above, fixed_product(pinion_spans))
+  could_balance(wheels, below, above, fixed_product(bounds.pinions))
 }
 
 // Returns each wheel that fits some pinion, just once. There may be gaps among them.
@@ -51,7 +37,7 @@ fn fitting_wheels(choices: [Choice]) -> List<Teeth> {
     result.has(wheel) == any choice in choices { choice.wheels.has(wheel) }
   }
 
-  bounds = reach.bounds_of(choices) else return []
+  bounds = pair_bounds(choices) else return []
   bounds.wheels.counts().filter(wheel => {
     choices.any(choice => choice.wheels.low <= wheel <= choice.wheels.high)
   })
@@ -64,17 +50,7 @@ fn fixed_product(spans: [Span]) -> Integer {
     if fits_from(counts, spans, 0) { product_from(counts, 0) % result.value() == 0 }
   }
 
-  var fixed = Integer.from_int(1)
-  for at, span in reverse spans {
-    invariant fixed.value() >= 1
-    invariant every counts: List<Teeth> {
-      if fits_from(counts, spans, at) { product_from(counts, at) % fixed.value() == 0 }
-    }
-
-    if span.low == span.high { fixed = fixed.mul_int(span.low) }
-  }
-
-  fixed
+  needed_factors(spans, marks: [])[0]
 }
 
 // Whether there's a count for each gear, and those from position `start` on are among theirs.
