@@ -2,10 +2,12 @@
 //
 // It chooses the pinions first. They fix the product of the wheels, which has to be a whole number,
 // and the wheels are then found by factoring that. It gives up on the first few pinions as soon as
-// their stage can't work with them, and doesn't start at all if some stage can't work.
+// their stage can't work with them, and doesn't start at all if some stage can't work. Those
+// shortcuts are in lookahead.stet.
 import big { Integer }
 import ./factoring { Factorings, Mark, meets_from }
 import ./fraction { Fraction }
+import ./lookahead { Lookahead, could_all_work }
 import ./menu { Menu, follows, is_selection }
 import ./pair { Choice, has_rising_pinions }
 import ./speed { Speed }
@@ -14,9 +16,9 @@ import ./teeth { Teeth, comes_before, fits_from, product_from }
 import ./train { Request, Train, is_ratio, wheel_product }
 
 // `plans` is a stack of what's still to be tried, and `batch` is the plan that's being factored.
-pub type Search { problem: Problem, stages: List<Stage>, plans: List<Plan>, batch: Batch? = none }
+pub type Search { problem: Problem, lookahead: Lookahead, plans: List<Plan>, batch: Batch? = none }
   claim every plan in @plans { plan.chosen.size <= @problem.menu.size }
-  claim every each in @stages { each.belongs_to(@problem.request, @problem.menu) }
+  claim every each in @lookahead.stages() { each.belongs_to(@problem.request, @problem.menu) }
   claim has_first_on_top(@plans)
   claim if @batch is some(batch) { is_before_all(batch.pinions, @plans) }
 
@@ -58,8 +60,8 @@ pub fn Search.new(request: Request) -> Search {
   problem = Problem { request, ratio: request.gear_ratio(), menu }
   stages = stage.stages_of(request, problem.menu)
   proof problem.stages_accept(stages, Plan { chosen: [] })
-  if not stage.could_all_work(stages) { return Search { problem, stages, plans: [] } }
-  Search { problem, stages, plans: [Plan { chosen: [] }] }
+  plans: List<Plan> = if could_all_work(stages) { [Plan { chosen: [] }] } else { [] }
+  Search { problem, lookahead: Lookahead(stages), plans }
 }
 
 pub Search is Iterator {
@@ -90,10 +92,10 @@ pub Search is Iterator {
       }
 
       plan = try @plans.pop()
-      proof @problem.stages_accept(@stages, plan)
-      if not stage.could_start_with(edit @stages, plan.chosen) { continue }
+      proof @problem.stages_accept(@lookahead.stages(), plan)
+      if not @lookahead.could_start_with(plan.chosen) { continue }
       if plan.chosen.size < @problem.menu.size {
-        @problem.split(plan, stage.choices_after(@stages, @problem.menu, plan.chosen), edit @plans)
+        @problem.split(plan, @lookahead.choices_after(@problem.menu, plan.chosen), edit @plans)
       } else {
         @batch = @problem.batch_for(plan)
       }
