@@ -154,7 +154,8 @@ fn Constraints.new(spans: [Span], marks: [Mark]) -> Constraints {
 
 // Returns a factor that's sure to divide the product of the gears from each position on. It's the
 // nearest mark's product, times each gear before that which has just one count, as a kept one does.
-pub fn needed_factors(spans: [Span], marks: [Mark]) -> List<Integer> {
+// It's inline because the search calls it for each set of pinions.
+pub inline fn needed_factors(spans: [Span], marks: [Mark]) -> List<Integer> {
   proved require are_sound(marks, spans)
   claim result.size == spans.size + 1
   claim every i, factor in result { is_needed(factor, spans, marks, i) }
