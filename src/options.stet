@@ -133,6 +133,7 @@ pub fn Options.request(self) -> Request {
     })
   }
 
+  // allow(slow-guard): it runs once, over at most 100 speeds.
   Request { beats_per_hour: @beats, escape_teeth: @escape.value, pairs, speeds: @turns }
 }
 
